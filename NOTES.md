@@ -1,0 +1,16 @@
+# Notes
+
+## Open questions
+- **What if letting go of a part would overload the wrist?** Parts can balance each other, so removing one can raise the moment. The spec only speaks of refusing placements, but also says that the moment must stay within the limit. So such a release is refused too. Releasing every part at once is always allowed.
+- **Is the limit one number, or one for each axis?** It's taken as one, on the length of the moment vector. That's the worst case over every way that the wrist can point, and it's stricter than the same number on each axis.
+- **What does a removal restore, if other steps came after the placement?** Those steps still count. The totals become what they'd be had the part never been placed.
+- **Is there a limit on mass alone?** The spec gives none, so there's none. A heavy load that's balanced about the flange is allowed, whatever the robot's rated payload.
+
+## Rules that must always hold
+1. The recorded mass is the sum of the entries' masses.
+2. Each component of the recorded moment is the sum of mass times offset along that axis.
+3. The wrist is never overloaded: the moment stays within its limit.
+4. A step that's refused changes nothing, and a step that's possible and safe is never refused.
+5. Removing a part puts every total back to exactly what it was before that part was placed.
+6. Nothing that the gripper carries drops out of the ledger until it's released or changed.
+7. The gripper can always be emptied.
