@@ -1,0 +1,95 @@
+// Masses, their moments about the flange, and the wrist's limit.
+//
+// Everything is a whole number, so that taking a load away exactly undoes adding it.
+
+must not panic
+
+import maps
+
+// These ranges let any mass times any offset fit in an Int.
+pub type Grams = Int where 0 <= it < 1 << 32
+pub type Millimetres = Int where -(1 << 31) <= it < 1 << 31
+
+// The greatest length that the moment may have, in gram-millimetres.
+pub type Limit = Int where it >= 0
+
+// Where a centre of mass is, measured from the flange.
+pub data Offset { x: Millimetres, y: Millimetres, z: Millimetres }
+
+// A tool component or a held part.
+pub data Entry { grams: Grams, offset: Offset }
+
+// Mass times offset along each axis, in gram-millimetres.
+pub data MassMoment { x: i128, y: i128, z: i128 }
+
+// The combined load of some entries.
+pub data Totals { grams: i128, moment: MassMoment }
+
+// The limit's rule. A claim's arithmetic is exact, so nothing here can overflow.
+pub spec fn within(x: Int, y: Int, z: Int, limit: Int) -> Bool {
+  x * x + y * y + z * z <= limit * limit
+}
+
+// A moment that's within the limit is within it along each axis.
+pub proof fn each_axis_is_within(x: Int, y: Int, z: Int, limit: Limit) {
+  claim if within(x, y, z, limit) {
+    -limit <= x <= limit and -limit <= y <= limit and -limit <= z <= limit
+  }
+}
+
+// Whether the moment's length is at most `limit`.
+pub fn MassMoment.is_within(self, limit: Limit) -> Bool {
+  claim result == within(@x, @y, @z, limit)
+
+  // A component that doesn't fit in an Int is past any limit by itself.
+  proof each_axis_is_within(@x, @y, @z, limit)
+  (some(x), some(y), some(z)) = (Int.of(@x), Int.of(@y), Int.of(@z)) else return false
+
+  // A sum of three squares may not fit in an i128, but this difference does.
+  i128(x) * x <= i128(limit) * limit - i128(y) * y - i128(z) * z
+}
+
+// Adds up the entries.
+pub fn Totals.of(entries: Map<Text, Entry>) -> Totals {
+  Totals {
+    grams: maps.sum(entries, entry => entry.grams),
+    moment: MassMoment {
+      x: maps.sum(entries, entry => entry.grams * entry.offset.x),
+      y: maps.sum(entries, entry => entry.grams * entry.offset.y),
+      z: maps.sum(entries, entry => entry.grams * entry.offset.z),
+    },
+  }
+}
+
+pub fn Totals.plus(self, entry: Entry) -> Totals {
+  proved require @has_headroom()
+
+  Totals {
+    grams: @grams + entry.grams,
+    moment: MassMoment {
+      x: @moment.x + entry.grams * entry.offset.x,
+      y: @moment.y + entry.grams * entry.offset.y,
+      z: @moment.z + entry.grams * entry.offset.z,
+    },
+  }
+}
+
+pub fn Totals.minus(self, entry: Entry) -> Totals {
+  proved require @has_headroom()
+
+  Totals {
+    grams: @grams - entry.grams,
+    moment: MassMoment {
+      x: @moment.x - entry.grams * entry.offset.x,
+      y: @moment.y - entry.grams * entry.offset.y,
+      z: @moment.z - entry.grams * entry.offset.z,
+    },
+  }
+}
+
+// Whether one more entry can't overflow these totals. That's so for any sum of real entries.
+pub spec fn Totals.has_headroom(self) -> Bool {
+  is_roomy(@grams) and is_roomy(@moment.x) and is_roomy(@moment.y) and is_roomy(@moment.z)
+}
+
+spec fn is_roomy(total: Int) -> Bool { -(1 << 126) <= total <= 1 << 126 }

@@ -1,0 +1,33 @@
+test "a moment exactly at the limit is within it" {
+  moment = MassMoment { x: each(2, -2), y: each(3, -3), z: each(6, -6) }
+  expect moment.is_within(7)
+  expect not moment.is_within(6)
+}
+
+test "a limit of zero allows only perfect balance" {
+  expect MassMoment { x: 0, y: 0, z: 0 }.is_within(0)
+  expect not MassMoment { x: 0, y: 0, z: -1 }.is_within(0)
+}
+
+test "the largest moments are judged exactly" {
+  most = Int.max_value()
+  expect MassMoment { x: most, y: 0, z: 0 }.is_within(most)
+  expect not MassMoment { x: most, y: 1, z: 0 }.is_within(most)
+  expect not MassMoment { x: most, y: most, z: most }.is_within(most)
+  expect not MassMoment { x: i128.min_value(), y: 0, z: 0 }.is_within(most)
+}
+
+const plate = Entry { grams: 600, offset: Offset { x: 0, y: 0, z: 10 } }
+const camera = Entry { grams: 250, offset: Offset { x: -20, y: 60, z: 40 } }
+
+test "totals add up mass, and mass times offset" {
+  expect Totals.of(Map.of_pairs([("plate", plate), ("camera", camera)]))
+    == Totals { grams: 850, moment: MassMoment { x: -5000, y: 15_000, z: 16_000 } }
+}
+
+test "adding and removing one entry agrees with adding up afresh" (first: Entry, second: Entry) {
+  one = Totals.of(Map.of_pairs([("first", first)]))
+  both = Totals.of(Map.of_pairs([("first", first), ("second", second)]))
+  expect one.plus(second) == both
+  expect both.minus(second) == one
+}
