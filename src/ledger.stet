@@ -6,20 +6,38 @@
 must not panic
 
 import maps
-import ./loads { Entry, Limit, MassMoment, Totals, within }
+import ./loads { Entry, Limit, MassMoment, Offset, Totals, within }
 
 // A gripper: its components, such as cups, cameras and plates, and its pockets, each by name.
 pub data Tool { components: Map<Text, Entry> = Map(), pockets: Set<Text> = Set() }
 
 pub type Refusal =
   | over_limit(MassMoment)  // This holds the moment that the step would have caused.
+  | no_such_pocket
+  | pocket_full
+  | holding_parts  // A tool can't be changed until it's empty.
 
-pub type Ledger { pub readonly limit: Limit, pub readonly tool: Tool, pub readonly totals: Totals }
-  claim @totals.grams == mass(@tool.components)
-  claim @totals.moment.x == moment_x(@tool.components)
-  claim @totals.moment.y == moment_y(@tool.components)
-  claim @totals.moment.z == moment_z(@tool.components)
+pub type Ledger {
+  pub readonly limit: Limit,
+  pub readonly tool: Tool,
+  pub readonly parts: Map<Text, Entry>,  // Each held part, by the name of its pocket.
+  pub readonly totals: Totals,
+}
+  claim are_sums(@totals, @tool.components, @parts)
   claim within(@totals.moment.x, @totals.moment.y, @totals.moment.z, @limit)
+  claim every pocket, _ in @parts { @tool.pockets.has(pocket) }
+
+// Whether these totals are the sums over a tool's components and its held parts.
+pub spec fn are_sums(
+  totals: Totals,
+  components: Map<Text, Entry>,
+  parts: Map<Text, Entry>,
+) -> Bool {
+  totals.grams == mass(components) + mass(parts)
+    and totals.moment.x == moment_x(components) + moment_x(parts)
+    and totals.moment.y == moment_y(components) + moment_y(parts)
+    and totals.moment.z == moment_z(components) + moment_z(parts)
+}
 
 // The sums as the spec words them. They're kept apart from the code that they judge.
 pub spec fn mass(entries: Map<Text, Entry>) -> Int { maps.sum(entries, entry => entry.grams) }
@@ -41,28 +59,75 @@ pub spec fn can_carry(tool: Tool, limit: Limit) -> Bool {
   within(moment_x(tool.components), moment_y(tool.components), moment_z(tool.components), limit)
 }
 
+// Whether the wrist could carry what it does now, with `grams` more at `offset`.
+pub spec fn Ledger.has_room_for(self, grams: Int, offset: Offset) -> Bool {
+  within(
+    @totals.moment.x + grams * offset.x,
+    @totals.moment.y + grams * offset.y,
+    @totals.moment.z + grams * offset.z,
+    @limit,
+  )
+}
+
+pub spec fn Ledger.can_pick(self, pocket: Str, part: Entry) -> Bool {
+  @tool.pockets.has(pocket) and not @parts.has(pocket) and @has_room_for(part.grams, part.offset)
+}
+
+// Whether everything but one pocket's part and the totals is as it was `before`.
+pub spec fn Ledger.differs_only_at(self, pocket: Str, before: Ledger) -> Bool {
+  @limit == before.limit and identical(@tool, before.tool) and every other: Text {
+    other == pocket or @parts.get(other) == before.parts.get(other)
+  }
+}
+
 // Starts with a bare flange.
 pub fn Ledger.new(limit: Limit) -> Ledger {
-  claim result.limit == limit
+  claim result.limit == limit and result.parts.is_empty()
   claim result.tool.components.is_empty() and result.tool.pockets.is_empty()
 
-  Ledger { limit, tool: Tool {}, totals: Totals.of(Map()) }
+  Ledger { limit, tool: Tool {}, parts: Map(), totals: Totals.of(Map()) }
 }
 
 pub fn Ledger.check_tool_change(self, tool: Tool) -> Totals fails Refusal {
-  claim succeeds == can_carry(tool, @limit)
+  claim succeeds == (@parts.is_empty() and can_carry(tool, @limit))
+  claim if succeeds { are_sums(result, tool.components, @parts) }
 
+  if not @parts.is_empty() { fail :holding_parts }
   @unless_over_limit(Totals.of(tool.components))
 }
 
 // Replaces the whole tool. It's judged as one, so a counterweight may come after what it balances.
 pub fn Ledger.change_tool(edit self, tool: Tool) fails Refusal {
-  claim succeeds == can_carry(tool, old @limit)
+  claim succeeds == ((old @parts).is_empty() and can_carry(tool, old @limit))
   claim if fails { identical(self, old self) }
-  claim if succeeds { identical(@tool, tool) and @limit == old @limit }
+  claim if succeeds {
+    identical(@tool, tool) and @parts.is_empty() and @limit == old @limit
+  }
 
   @totals = @check_tool_change(tool)
   @tool = tool
+}
+
+pub fn Ledger.check_pick(self, pocket: Str, part: Entry) -> Totals fails Refusal {
+  claim succeeds == @can_pick(pocket, part)
+
+  if not @tool.pockets.has(pocket) { fail :no_such_pocket }
+  if @parts.has(pocket) { fail :pocket_full }
+  @unless_over_limit(@totals.plus(part))
+}
+
+// Puts a part in an empty pocket.
+pub fn Ledger.pick(edit self, pocket: Str, part: Entry) fails Refusal {
+  claim succeeds == (old self).can_pick(pocket, part)
+  claim if fails { identical(self, old self) }
+  claim if succeeds {
+    @parts.get(pocket) == part and @differs_only_at(pocket, old self)
+  }
+
+  claim if succeeds { @totals == (old self).check_pick(pocket, part) }
+
+  @totals = @check_pick(pocket, part)
+  @parts[pocket] = part
 }
 
 fn Ledger.unless_over_limit(self, totals: Totals) -> Totals fails Refusal {

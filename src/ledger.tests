@@ -1,4 +1,4 @@
-import ./loads { Grams, Millimetres, Offset }
+import ./loads { Grams, Millimetres }
 
 fn at(grams: Grams, x: Millimetres, y: Millimetres = 0, z: Millimetres = 0) -> Entry {
   Entry { grams, offset: Offset { x, y, z } }
@@ -33,4 +33,31 @@ test "a tool that's too much for the wrist is refused" {
 
 test "a tool is judged with its counterweight" {
   expect Ledger.new(0).check_tool_change(tool_of([at(10, 500), at(50, -100)])) == totals(60, 0)
+}
+
+// Its tool weighs 100 g and is balanced, and it has the pockets a, b and c.
+fn gripper(limit: Limit) -> Ledger {
+  var ledger = Ledger.new(limit)
+  ledger.change_tool(tool_of([at(100, 0)]))
+  ledger
+}
+
+test "a pick may reach the limit, but not pass it" {
+  var ledger = gripper(500)
+  ledger.pick("a", at(10, 30))
+  expect ledger.check_pick("b", at(10, 0, 40)) == totals(120, 300, 400)
+  ledger.pick("b", at(10, 0, 40))
+
+  before = copy ledger
+  expect ledger.pick("c", at(1, 0, 0, 1)) fails :over_limit(MassMoment { x: 300, y: 400, z: 1 })
+  expect ledger == before
+}
+
+test "a pick needs an empty pocket, and a tool change needs an empty tool" {
+  var ledger = gripper(500)
+  ledger.pick("a", at(1, 1))
+  expect ledger.pick("a", at(1, 1)) fails :pocket_full
+  expect ledger.pick("d", at(1, 1)) fails :no_such_pocket
+  expect ledger.change_tool(Tool {}) fails :holding_parts
+  expect ledger.totals == totals(101, 1)
 }
