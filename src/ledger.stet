@@ -15,6 +15,7 @@ pub type Refusal =
   | over_limit(MassMoment)  // This holds the moment that the step would have caused.
   | no_such_pocket
   | pocket_full
+  | pocket_empty
   | holding_parts  // A tool can't be changed until it's empty.
 
 pub type Ledger {
@@ -25,6 +26,7 @@ pub type Ledger {
 }
   claim are_sums(@totals, @tool.components, @parts)
   claim within(@totals.moment.x, @totals.moment.y, @totals.moment.z, @limit)
+  claim can_carry(@tool, @limit)
   claim every pocket, _ in @parts { @tool.pockets.has(pocket) }
 
 // Whether these totals are the sums over a tool's components and its held parts.
@@ -71,6 +73,10 @@ pub spec fn Ledger.has_room_for(self, grams: Int, offset: Offset) -> Bool {
 
 pub spec fn Ledger.can_pick(self, pocket: Str, part: Entry) -> Bool {
   @tool.pockets.has(pocket) and not @parts.has(pocket) and @has_room_for(part.grams, part.offset)
+}
+
+pub spec fn Ledger.can_release(self, pocket: Str) -> Bool {
+  @parts.get(pocket) is some(part) and @has_room_for(-part.grams, part.offset)
 }
 
 // Whether everything but one pocket's part and the totals is as it was `before`.
@@ -128,6 +134,36 @@ pub fn Ledger.pick(edit self, pocket: Str, part: Entry) fails Refusal {
 
   @totals = @check_pick(pocket, part)
   @parts[pocket] = part
+}
+
+pub fn Ledger.check_release(self, pocket: Str) -> Totals fails Refusal {
+  claim succeeds == @can_release(pocket)
+
+  if not @tool.pockets.has(pocket) { fail :no_such_pocket }
+  part = @parts.get(pocket) else fail :pocket_empty
+  @unless_over_limit(@totals.minus(part))
+}
+
+// Lets go of a pocket's part. That's refused if the rest would be past the limit without it.
+pub fn Ledger.release(edit self, pocket: Str) fails Refusal {
+  claim succeeds == (old self).can_release(pocket)
+  claim if fails { identical(self, old self) }
+  claim if succeeds {
+    not @parts.has(pocket) and @differs_only_at(pocket, old self)
+  }
+
+  claim if succeeds { @totals == (old self).check_release(pocket) }
+
+  @totals = @check_release(pocket)
+  @parts.swap_remove(pocket)
+}
+
+// Lets go of every part at once. It's never refused, even if no part could be released by itself.
+pub fn Ledger.release_all(edit self) {
+  claim @parts.is_empty() and identical(@tool, old @tool) and @limit == old @limit
+
+  @totals = Totals.of(@tool.components)
+  @parts.clear()
 }
 
 fn Ledger.unless_over_limit(self, totals: Totals) -> Totals fails Refusal {

@@ -61,3 +61,31 @@ test "a pick needs an empty pocket, and a tool change needs an empty tool" {
   expect ledger.change_tool(Tool {}) fails :holding_parts
   expect ledger.totals == totals(101, 1)
 }
+
+test "parts can be released in any order" {
+  var ledger = gripper(500)
+  ledger.pick("a", at(10, 1, 2, 3))
+  ledger.pick("b", at(20, -4, 5, 6))
+  ledger.release("a")
+  expect ledger.totals == totals(120, -80, 100, 120)
+  expect ledger.release("a") fails :pocket_empty
+  expect ledger.release("d") fails :no_such_pocket
+  ledger.release("b")
+  expect ledger == gripper(500)
+}
+
+test "parts that balance each other can only be released together" {
+  var ledger = gripper(10)
+  ledger.pick("a", at(1, 10))
+  ledger.pick("b", at(1, -20))
+  ledger.pick("c", at(1, 20))
+  ledger.release("a")
+
+  before = copy ledger
+  expect ledger.release("b") fails :over_limit(MassMoment { x: 20, .. })
+  expect ledger.release("c") fails :over_limit(MassMoment { x: -20, .. })
+  expect ledger == before
+
+  ledger.release_all()
+  expect ledger == gripper(10)
+}
