@@ -1,0 +1,85 @@
+// Compares the ledger with a plain list of entries, which is added up afresh after every step.
+import ./ledger { Ledger, Tool }
+import ./loads { Entry, Offset }
+
+// The numbers are small, so that steps often land on the limit, or just to one side of it.
+type Small = Int where -3 <= it <= 3
+type Load { grams: Int where 0 <= it <= 3, x: Small, y: Small, z: Small }
+type Pocket = a | b | c
+type Step = change(List<Load>, has_c: Bool) | pick(Pocket, Load) | release(Pocket) | release_all
+
+type Model { tool: List<Load> = [], pockets: List<Pocket> = [], held: List<(Pocket, Load)> = [] }
+
+fn Model.sums(self) -> (Int, Int, Int, Int) {
+  var grams = 0, x = 0, y = 0, z = 0
+  for load in @tool + @held.map(held => held.1) {
+    grams += load.grams
+    x += load.grams * load.x
+    y += load.grams * load.y
+    z += load.grams * load.z
+  }
+
+  (grams, x, y, z)
+}
+
+// Returns none if the step is impossible, whatever the limit.
+fn Model.after(self, step: Step) -> Model? {
+  match step {
+    :change(tool, has_c) => {
+      if not @held.is_empty() { return none }
+      Model { tool, pockets: Pocket.all.filter(pocket => has_c or pocket != :c) }
+    }
+    :pick(pocket, load) => {
+      if not @pockets.has(pocket) or @held.any(held => held.0 == pocket) { return none }
+      Model { ..self, held: @held + [(pocket, load)] }
+    }
+    :release(pocket) => {
+      if not @held.any(held => held.0 == pocket) { return none }
+      Model { ..self, held: @held.filter(held => held.0 != pocket) }
+    }
+    :release_all => Model { ..self, held: [] }
+  }
+}
+
+fn Model.is_safe(self, limit: Int) -> Bool {
+  (_, x, y, z) = @sums()
+  F64(x * x + y * y + z * z).sqrt() <= F64(limit)
+}
+
+fn Load.entry(self) -> Entry {
+  Entry { grams: @grams, offset: Offset { x: @x, y: @y, z: @z } }
+}
+
+fn is_taken(edit ledger: Ledger, step: Step) -> Bool {
+  match step {
+    :change(loads, has_c) => {
+      var tool = Tool { pockets: Set.of(["a", "b"]) }
+      if has_c { tool.pockets.add("c") }
+      for index, load in loads { tool.components["{index}"] = load.entry() }
+      ledger.change_tool(tool) catch _ { return false }
+    }
+    :pick(pocket, load) => ledger.pick(pocket.name, load.entry()) catch _ { return false }
+    :release(pocket) => ledger.release(pocket.name) catch _ { return false }
+    :release_all => ledger.release_all()
+  }
+
+  true
+}
+
+type SmallLimit = Int where 0 <= it <= 15
+
+test "the ledger agrees with a plain list" (limit: SmallLimit, steps: List<Step>) {
+  var ledger = Ledger.new(limit), model = Model {}
+  for step in [Step.change([], has_c: true)] + steps {
+    if model.after(step) is some(next) and next.is_safe(limit) {
+      expect is_taken(edit ledger, step)
+      model = next
+    } else {
+      expect not is_taken(edit ledger, step)
+    }
+
+    (grams, x, y, z) = model.sums()
+    moment = ledger.totals.moment
+    expect ledger.totals.grams == grams and moment.x == x and moment.y == y and moment.z == z
+  }
+}
