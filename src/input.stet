@@ -1,0 +1,87 @@
+// Reads the command's files. Each line is a few words, and # starts a comment.
+
+import ./ledger { Tool }
+import ./loads { Entry, Grams, Limit, Millimetres, Offset }
+
+// The tools are in the file's order, and the first is on the wrist at the start.
+pub data Layout { limit: Limit, tools: Map<Text, Tool> } where tools.size > 0
+
+pub table Problem    | message: Str {
+  no_limit           | "a layout begins with `limit GRAM_MILLIMETRES`"
+  no_tool            | "expected `tool NAME` after the limit"
+  bad_layout_line    | "expected `tool NAME`, `component NAME GRAMS at X Y Z` or `pocket NAME`"
+  repeated_tool      | "there's already a tool with that name"
+  repeated_component | "this tool already has a component with that name"
+  repeated_pocket    | "this tool already has a pocket with that name"
+  bad_limit          | "the limit must be a whole number of gram-millimetres, from 0 to 9223372036854775807"
+  bad_mass           | "a mass must be a whole number of grams, from 0 to 4294967295"
+  bad_offset         | "an offset must be a whole number of millimetres, from -2147483648 to 2147483647"
+}
+
+pub data BadLine { number: Int, problem: Problem }
+
+pub fn parse_layout(text: Str) -> Layout fails BadLine {
+  var limit: Limit? = none, tools = Map<Text, Tool>()
+  for_each_line(text, words => {
+    if limit is none { limit = parse_limit(words) } else { add_to_layout(edit tools, words) }
+  })
+
+  // What's missing is reported at the line after the last.
+  end = text.lines().size + 1
+  wrist_limit = limit else fail BadLine { number: end, problem: :no_limit }
+  if tools.is_empty() { fail BadLine { number: end, problem: :no_tool } }
+  Layout { limit: wrist_limit, tools }
+}
+
+// Passes on the words of each line that has any, and adds the line's number to a problem.
+fn for_each_line(text: Str, handle: fn([Str]) fails Problem) fails BadLine {
+  for index, line in text.lines() {
+    (before_comment, _) = line.cut('#')
+    words = before_comment.words().list()
+    if words.is_empty() { continue }
+    handle(words) catch problem { fail BadLine { number: index + 1, problem } }
+  }
+}
+
+fn parse_limit(words: [Str]) -> Limit fails Problem {
+  ["limit", word] = words else fail :no_limit
+  number = word.to_int() else fail :bad_limit
+  Limit.of(number) else fail :bad_limit
+}
+
+// A repeated name is refused, since one cup that replaced another would leave its mass uncounted.
+fn add_to_layout(edit tools: Map<Text, Tool>, words: [Str]) fails Problem {
+  if words is ["tool", name] {
+    if tools.has(name) { fail :repeated_tool }
+    tools[name] = Tool {}
+    return
+  }
+
+  if tools.is_empty() { fail :no_tool }
+  edit tool = tools.value_at(tools.size - 1)
+  match words {
+    ["component", name, grams, "at", x, y, z] => {
+      if tool.components.has(name) { fail :repeated_component }
+      tool.components[name] = parse_entry(grams, x, y, z)
+    }
+    ["pocket", name] => if not tool.pockets.add(name) { fail :repeated_pocket }
+    else => fail :bad_layout_line
+  }
+}
+
+fn parse_entry(grams: Str, x: Str, y: Str, z: Str) -> Entry fails Problem {
+  Entry {
+    grams: parse_grams(grams),
+    offset: Offset { x: parse_millimetres(x), y: parse_millimetres(y), z: parse_millimetres(z) },
+  }
+}
+
+fn parse_grams(word: Str) -> Grams fails Problem {
+  number = word.to_int() else fail :bad_mass
+  Grams.of(number) else fail :bad_mass
+}
+
+fn parse_millimetres(word: Str) -> Millimetres fails Problem {
+  number = word.to_int() else fail :bad_offset
+  Millimetres.of(number) else fail :bad_offset
+}

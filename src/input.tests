@@ -1,0 +1,51 @@
+test "a layout reads back, with comments, blank lines and CR LF" (limit: Limit, cup: Entry) {
+  offset = cup.offset
+  layout = parse_layout(
+    [
+      "# cell 4",
+      "limit {limit}  # from the data sheet",
+      "",
+      "tool single",
+      "\tcomponent cup {cup.grams} at {offset.x} {offset.y} {offset.z}",
+      "\tpocket middle",
+      "tool bare",
+    ].join("\r\n")
+  )
+
+  single = Tool { components: Map.of_pairs([("cup", cup)]), pockets: Set.of(["middle"]) }
+  expect layout == Layout { limit, tools: Map.of_pairs([("single", single), ("bare", Tool {})]) }
+}
+
+test "a layout needs a limit, and then a tool" {
+  expect parse_layout(each("", "tool t")) fails BadLine { number: 1, problem: :no_limit }
+  expect parse_layout("limit " + each("-1", "1.5", "9223372036854775808")) fails BadLine {
+    number: 1,
+    problem: :bad_limit,
+  }
+
+  expect parse_layout("limit 5\n" + each("", "pocket p")) fails BadLine {
+    number: 2,
+    problem: :no_tool,
+  }
+}
+
+test "a bad line of a layout is reported with its number" {
+  (line, problem) = each(
+    ("tool t", Problem.repeated_tool),
+    ("component c 1 at 0 0 0", Problem.repeated_component),
+    ("pocket p", Problem.repeated_pocket),
+    ("limit 6", Problem.bad_layout_line),
+    ("component d 1 at 0 0", Problem.bad_layout_line),
+    ("component d -1 at 0 0 0", Problem.bad_mass),
+    ("component d 1.5 at 0 0 0", Problem.bad_mass),
+    ("component d 4294967296 at 0 0 0", Problem.bad_mass),
+    ("component d 1 at 2147483648 0 0", Problem.bad_offset),
+    ("component d 1 at 0 -2147483649 0", Problem.bad_offset),
+    ("component d 1 at 0 0 9mm", Problem.bad_offset),
+  )
+
+  expect parse_layout("limit 5\ntool t\ncomponent c 1 at 0 0 0\npocket p\n\n{line}") fails BadLine {
+    number: 6,
+    problem,
+  }
+}
