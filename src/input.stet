@@ -6,6 +6,12 @@ import ./loads { Entry, Grams, Limit, Millimetres, Offset }
 // The tools are in the file's order, and the first is on the wrist at the start.
 pub data Layout { limit: Limit, tools: Map<Text, Tool> } where tools.size > 0
 
+pub type Step =
+  | pick(pocket: Text, part: Entry)
+  | release(pocket: Text)
+  | release_all
+  | change(tool: Text)
+
 pub table Problem    | message: Str {
   no_limit           | "a layout begins with `limit GRAM_MILLIMETRES`"
   no_tool            | "expected `tool NAME` after the limit"
@@ -13,6 +19,8 @@ pub table Problem    | message: Str {
   repeated_tool      | "there's already a tool with that name"
   repeated_component | "this tool already has a component with that name"
   repeated_pocket    | "this tool already has a pocket with that name"
+  bad_step           | "expected `pick POCKET GRAMS at X Y Z`, `release POCKET`, `release-all` or `change TOOL`"
+  unknown_tool       | "the layout has no tool with that name"
   bad_limit          | "the limit must be a whole number of gram-millimetres, from 0 to 9223372036854775807"
   bad_mass           | "a mass must be a whole number of grams, from 0 to 4294967295"
   bad_offset         | "an offset must be a whole number of millimetres, from -2147483648 to 2147483647"
@@ -31,6 +39,13 @@ pub fn parse_layout(text: Str) -> Layout fails BadLine {
   wrist_limit = limit else fail BadLine { number: end, problem: :no_limit }
   if tools.is_empty() { fail BadLine { number: end, problem: :no_tool } }
   Layout { limit: wrist_limit, tools }
+}
+
+// Each tool that the steps name is in the layout. Pockets are left for the ledger to judge.
+pub fn parse_sequence(text: Str, layout: Layout) -> List<Step> fails BadLine {
+  var steps = List<Step>()
+  for_each_line(text, words => steps.push(parse_step(words, layout)))
+  steps
 }
 
 // Passes on the words of each line that has any, and adds the line's number to a problem.
@@ -66,6 +81,16 @@ fn add_to_layout(edit tools: Map<Text, Tool>, words: [Str]) fails Problem {
     }
     ["pocket", name] => if not tool.pockets.add(name) { fail :repeated_pocket }
     else => fail :bad_layout_line
+  }
+}
+
+fn parse_step(words: [Str], layout: Layout) -> Step fails Problem {
+  match words {
+    ["pick", pocket, grams, "at", x, y, z] => :pick(pocket, parse_entry(grams, x, y, z))
+    ["release", pocket] => :release(pocket)
+    ["release-all"] => :release_all
+    ["change", tool] => if layout.tools.has(tool) { :change(tool) } else { fail :unknown_tool }
+    else => fail :bad_step
   }
 }
 

@@ -49,3 +49,23 @@ test "a bad line of a layout is reported with its number" {
     problem,
   }
 }
+
+fn sequence(text: Str) -> List<Step> { parse_sequence(text, parse_layout("limit 5\ntool t")) }
+
+test "each kind of step reads back" (part: Entry) {
+  pick = "pick p {part.grams} at {part.offset.x} {part.offset.y} {part.offset.z}"
+  expect sequence("{pick}\nrelease p  # done\n\nrelease-all\nchange t\n")
+    == [:pick("p", part), :release("p"), :release_all, :change("t")]
+}
+
+test "a bad step is reported with its line's number" {
+  (line, problem) = each(
+    ("drop p", Problem.bad_step),
+    ("release p q", Problem.bad_step),
+    ("pick p 1 at 0 0 0 0", Problem.bad_step),
+    ("pick p -1 at 0 0 0", Problem.bad_mass),
+    ("change u", Problem.unknown_tool),
+  )
+
+  expect sequence("release-all\n{line}") fails BadLine { number: 2, problem }
+}
