@@ -1,0 +1,60 @@
+import ./input { parse_layout, parse_sequence }
+
+fn report_of(layout_text: Str, sequence: Str) -> Report {
+  layout = parse_layout(layout_text)
+  run(layout, parse_sequence(sequence, layout))
+}
+
+test "a length is rounded up" {
+  expect "{length(MassMoment { x: 0, y: 0, z: 0 })}" == "0"
+  expect "{length(MassMoment { x: 300, y: -400, z: 0 })}" == "500"
+  expect "{length(MassMoment { x: 300, y: -400, z: 1 })}" == "501"
+}
+
+test "the length that's shown is the least limit that allows the moment" (x: i32, y: i32, z: i32) {
+  moment = MassMoment { x, y, z }
+  shown = "{length(moment)}".to_int() else panic("it fits")
+  expect moment.is_within(shown)
+  expect shown == 0 or not moment.is_within(shown - 1)
+}
+
+test "each refusal is explained, and shows the load unchanged" {
+  report = report_of(
+    "limit 500\ntool t\ncomponent plate 10 at 30 0 0\npocket a\npocket b\ntool bare",
+    """
+      pick a 10 at 0 -40 0
+      pick b 1 at 0 0 1
+      pick a 1 at 0 0 0
+      pick c 1 at 0 0 0
+      release b
+      change bare
+      release-all
+      change bare
+      """,
+  )
+
+  expect report.has_refusal
+  expect report.text == """
+    Masses are in g and moments in g*mm. The wrist's limit is 500.
+    #  step         mass    x     y  z  moment  result
+    0  change t       10  300     0  0     300  ok
+    1  pick a         20  300  -400  0     500  ok
+    2  pick b         20  300  -400  0     500  refused: the moment would be 501, which is over 500
+    3  pick a         20  300  -400  0     500  refused: that pocket already holds a part
+    4  pick c         20  300  -400  0     500  refused: this tool has no such pocket
+    5  release b      20  300  -400  0     500  refused: that pocket is empty
+    6  change bare    20  300  -400  0     500  refused: the tool still holds parts
+    7  release-all    10  300     0  0     300  ok
+    8  change bare     0    0     0  0       0  ok
+
+    """
+}
+
+test "a first tool that's past the limit leaves the flange bare" {
+  report = report_of("limit 5\ntool t\ncomponent c 2 at 3 0 0\npocket a", "pick a 1 at -6 0 0")
+  expect report.has_refusal
+  expect report.text.lines()[2..] == [
+    "0  change t     0  0  0  0       0  refused: the moment would be 6, which is over 5",
+    "1  pick a       0  0  0  0       0  refused: this tool has no such pocket",
+  ]
+}
