@@ -1,6 +1,7 @@
 // These tests run the real main on a simulated machine.
 import tasks
 import server/scenarios { CommandResult, run_command, start_command, write_file }
+import ./plain
 
 const demo_layout: Str = embed "../demo/cell.layout"
 const demo_sequence: Str = embed "../demo/picks.sequence"
@@ -38,6 +39,19 @@ test "an empty sequence reports just the first tool, and exits with 0" with scen
     result = run_command("layout empty")
     expect result.exit_code == 0
     expect result.stdout.lines()[2..] == ["0  change twin  1010  0  15000  32000   35342  ok"]
+  })
+}
+
+test "a drawn cell's report and exit code agree with the plain version" (cell: plain.Cell)
+    with scenarios {
+  with_tool(() => {
+    write_file("layout", cell.layout_file())
+    write_file("picks", cell.sequence_file())
+    result = run_command("layout picks")
+    expected = cell.expected_lines()
+    expect plain.without_padding(result.stdout) == expected
+    expect result.exit_code == if plain.has_refusal(expected) { 1 } else { 0 }
+    expect result.stderr == ""
   })
 }
 

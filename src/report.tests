@@ -1,4 +1,5 @@
 import ./input { parse_layout, parse_sequence }
+import ./plain
 
 fn report_of(layout_text: Str, sequence: Str) -> Report {
   layout = parse_layout(layout_text)
@@ -57,4 +58,38 @@ test "a first tool that's past the limit leaves the flange bare" {
     "0  change t     0  0  0  0       0  refused: the moment would be 6, which is over 5",
     "1  pick a       0  0  0  0       0  refused: this tool has no such pocket",
   ]
+}
+
+fn expect_plain_report(cell: plain.Cell) {
+  report = report_of(cell.layout_file(), cell.sequence_file())
+  expected = cell.expected_lines()
+  expect plain.without_padding(report.text) == expected
+  expect report.has_refusal == plain.has_refusal(expected)
+}
+
+test "a drawn cell's report agrees with the plain version" (cell: plain.Cell) {
+  expect_plain_report(cell)
+}
+
+// A drawn sequence usually has several refusals, which hide one that isn't counted. Among these,
+// each kind is the only one, and it comes first, last and between steps that are allowed.
+test "every short sequence agrees with the plain version" {
+  menu: List<plain.Step> = [
+    :pick(:lower, plain.Load { grams: 1, x: 2 }),
+    :pick(:upper, plain.Load { grams: 1, x: -3 }),  // Too much, unless the first balances it.
+    :release(:lower),
+    :release(:other),
+    :release_all,
+    :change(:upper),
+    :change(:other),
+  ]
+
+  tools = [
+    plain.Tool { components: [plain.Load { grams: 2, x: 0 }], missing_pocket: :other },
+    plain.Tool { components: [plain.Load { grams: 1, x: 0, y: 1 }], missing_pocket: :lower },
+    plain.Tool { components: [plain.Load { grams: 3, x: 0, z: 1 }] },
+  ]
+
+  steps = [each(menu), each(menu), each(menu)]
+  expect_plain_report(plain.Cell { limit: 2, tools, steps })
 }

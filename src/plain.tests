@@ -1,0 +1,189 @@
+// A plain version of the whole command, written from SPEC.md, NOTES.md and README.md. It writes a
+// cell's two files, and works out what the report should say. It shares no code with the command.
+import big { Integer }
+
+// There are few names, so that steps often meet, and two of them differ only in case.
+pub table Name | word: Str {
+  lower        | "left"
+  upper        | "Left"
+  other        | "Öl-2"
+}
+
+// A cell's numbers are small multiples of its units, so that steps often land on the limit. In the
+// largest units they reach the ends of their ranges, and a moment can outgrow 64 bits.
+pub table Units | grams: Int    | millimetres: Int {
+  smallest      | 1             | 1
+  usual         | 250           | 40
+  largest       | 1_431_655_765 | 715_827_882
+}
+
+pub type Small = Int where -3 <= it <= 3
+pub data Load { grams: Int where 0 <= it <= 3, x: Small, y: Small = 0, z: Small = 0 }
+pub data Tool { components: List<Load> where it.size <= 3, missing_pocket: Name? = none }
+pub type Step = pick(Name, Load) | release(Name) | release_all | change(Name) | again
+
+// Ways to write a file that mustn't change what it means.
+pub table Style | between_words: Str | between_lines: Str {
+  tidy          | " "                | "\n"
+  windows       | "\t"               | "\r\n"
+  commented     | "  "               | "# release-all\n\n  # pocket spare\n "
+}
+
+// Each tool has the name at its position in `Name.all`.
+pub data Cell {
+  limit: Int where 0 <= it <= 9,
+  tools: [Tool; 3],
+  steps: List<Step>,
+  units: Units = :smallest,
+  style: Style = :tidy,
+}
+
+fn Cell.wrist_limit(self) -> Int { @limit * @units.grams * @units.millimetres }
+
+// The steps, with each `again` replaced by the step before it.
+fn Cell.written_steps(self) -> List<Step> {
+  var steps = List<Step>()
+  for step in @steps {
+    written = if step is :again { steps.last() else Step.release_all } else { step }
+    steps.push(written)
+  }
+
+  steps
+}
+
+fn Load.words(self, units: Units) -> Text {
+  unit = units.millimetres
+  "{@grams * units.grams} at {@x * unit} {@y * unit} {@z * unit}"
+}
+
+fn Step.title(self) -> Text {
+  match self {
+    :pick(pocket, _) => "pick {pocket.word}"
+    :release(pocket) => "release {pocket.word}"
+    :release_all => "release-all"
+    :change(tool) => "change {tool.word}"
+    :again => panic("it was replaced")
+  }
+}
+
+fn Style.file(self, lines: [Text]) -> Text {
+  lines.map(line => line.replace(" ", @between_words)).join(@between_lines)
+}
+
+pub fn Cell.layout_file(self) -> Text {
+  var lines: List<Text> = ["limit {@wrist_limit()}"]
+  for name in Name.all {
+    tool = @tools[Int(name)]
+    lines.push("tool {name.word}")
+    for index, load in tool.components {
+      lines.push("component {Name.all[index].word} {load.words(@units)}")
+    }
+
+    for pocket in Name.all {
+      if tool.missing_pocket != pocket { lines.push("pocket {pocket.word}") }
+    }
+  }
+
+  @style.file(lines)
+}
+
+pub fn Cell.sequence_file(self) -> Text {
+  @style.file(@written_steps().map(step => {
+    if step is :pick(_, load) { "{step.title()} {load.words(@units)}" } else { step.title() }
+  }))
+}
+
+type Wrist { tool: Tool? = none, held: List<(Name, Load)> = [] }
+type Impossible { reason: Text }
+
+// What the wrist would carry after the step, whatever the limit.
+fn Wrist.after(self, step: Step, cell: Cell) -> Wrist fails Impossible {
+  if step is :pick(pocket, _) | :release(pocket) {
+    has_pocket = @tool is some(tool) and tool.missing_pocket != pocket
+    if not has_pocket { fail Impossible { reason: "this tool has no such pocket" } }
+  }
+
+  match step {
+    :pick(pocket, load) => {
+      if @holds(pocket) {
+        fail Impossible { reason: "that pocket already holds a part" }
+      }
+
+      Wrist { ..self, held: @held + [(pocket, load)] }
+    }
+    :release(pocket) => {
+      if not @holds(pocket) { fail Impossible { reason: "that pocket is empty" } }
+      Wrist { ..self, held: @held.filter(held => held.0 != pocket) }
+    }
+    :release_all => Wrist { ..self, held: [] }
+    :change(name) => {
+      if not @held.is_empty() { fail Impossible { reason: "the tool still holds parts" } }
+      Wrist { tool: cell.tools[Int(name)] }
+    }
+    :again => panic("it was replaced")
+  }
+}
+
+fn Wrist.holds(self, pocket: Name) -> Bool { @held.any(held => held.0 == pocket) }
+
+// The mass, and then the moment along x, y and z, added up afresh.
+fn Wrist.sums(self, units: Units) -> [i128; 4] {
+  var loads = @held.map(held => held.1)
+  if @tool is some(tool) { loads += tool.components }
+  unit = i128(units.grams) * units.millimetres
+  [
+    i128(units.grams) * loads.sum(load => load.grams),
+    unit * loads.sum(load => load.grams * load.x),
+    unit * loads.sum(load => load.grams * load.y),
+    unit * loads.sum(load => load.grams * load.z),
+  ]
+}
+
+fn square(number: i128) -> Integer { Integer.from_i128(number).mul(Integer.from_i128(number)) }
+
+// The least whole number that's no shorter than the vector, found by halving.
+pub fn length(x: i128, y: i128, z: i128) -> i128 {
+  squared = square(x).add(square(y)).add(square(z))
+  var low: i128 = 0, high = x.abs() + y.abs() + z.abs()
+  while low < high {
+    middle = low + (high - low) / 2
+    if square(middle).compare(squared) >= 0 { high = middle } else { low = middle + 1 }
+  }
+
+  low
+}
+
+fn Wrist.take_step(edit self, step: Step, cell: Cell) -> Text {
+  next = @after(step, cell) catch impossible { return "refused: {impossible.reason}" }
+  [_, x, y, z] = next.sums(cell.units)
+  moment = length(x, y, z)
+  if moment > cell.wrist_limit() {
+    return "refused: the moment would be {moment}, which is over {cell.wrist_limit()}"
+  }
+
+  self = next
+  "ok"
+}
+
+// The report's lines, with one space between words.
+pub fn Cell.expected_lines(self) -> List<Text> {
+  var wrist = Wrist {}
+  var lines: List<Text> = [
+    "Masses are in g and moments in g*mm. The wrist's limit is {@wrist_limit()}.",
+    "# step mass x y z moment result",
+  ]
+
+  for number, step in [Step.change(Name.all[0])] + @written_steps() {
+    outcome = wrist.take_step(step, self)
+    [grams, x, y, z] = wrist.sums(@units)
+    lines.push("{number} {step.title()} {grams} {x} {y} {z} {length(x, y, z)} {outcome}")
+  }
+
+  lines
+}
+
+pub fn has_refusal(lines: [Text]) -> Bool { lines.any(line => line.contains("refused")) }
+
+pub fn without_padding(report: Str) -> List<Text> {
+  report.lines().map(line => line.words().list().join(" "))
+}
