@@ -4,7 +4,7 @@ import big
 import unicode
 import ./input { Layout, Step }
 import ./ledger { Ledger, Refusal }
-import ./loads { Limit, MassMoment }
+import ./loads { Limit, MassMoment, within }
 
 pub data Report { text: Text, has_refusal: Bool }
 
@@ -71,9 +71,25 @@ fn explain(refusal: Refusal, limit: Limit) -> Text {
 
 // This rounds up, so that a moment that's past the limit is never shown as equal to it.
 fn length(moment: MassMoment) -> big.Nat {
+  claim within(moment.x, moment.y, moment.z, result.value())
+
   squared = square(moment.x).add(square(moment.y)).add(square(moment.z))
-  root = squared.sqrt()
-  if root.mul(root) == squared { root } else { root.add(big.Nat.from_u64(1)) }
+
+  // `sqrt` rounds down, so this adds at most one. It's a loop because `sqrt` isn't proved.
+  var root = squared.sqrt()
+  while root.mul(root).compare(squared) < 0 { root = root.add(big.Nat.from_u64(1)) }
+  root
 }
 
-fn square(number: i128) -> big.Nat { big.Integer.from_i128(number).magnitude.pow(2) }
+fn square(number: i128) -> big.Nat {
+  claim result.value() == number * number
+
+  big.Integer.from_i128(number).magnitude.pow(2)
+}
+
+// A moment that's past the limit never looks as if it were within it.
+pub proof fn an_overload_is_shown_as_one(moment: MassMoment, limit: Limit) {
+  require not moment.is_within(limit)
+
+  claim length(moment).value() > limit
+}

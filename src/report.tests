@@ -19,6 +19,21 @@ test "the length that's shown is the least limit that allows the moment" (x: i32
   expect shown == 0 or not moment.is_within(shown - 1)
 }
 
+// A tool may have 2^32 components, each with a moment of up to 2^63.
+type Large = i128 where -(1 << 96) <= it <= 1 << 96
+
+test "a large moment's length is exact" (x: Large, y: Large, z: Large) {
+  expect "{length(MassMoment { x, y, z })}" == "{plain.length(x, y, z)}"
+}
+
+test "a refusal shows a moment that doesn't fit in 64 bits" {
+  components = ["a", "b", "c"].map(name => "component {name} 4294967295 at -2147483648 0 0\n")
+  report = report_of("limit 9223372036854775807\ntool t\n" + components.join(""), "")
+  expect report.text.ends_with(
+    "refused: the moment would be 27670116104121876480, which is over 9223372036854775807\n"
+  )
+}
+
 test "each refusal is explained, and shows the load unchanged" {
   report = report_of(
     "limit 500\ntool t\ncomponent plate 10 at 30 0 0\npocket a\npocket b\ntool bare",
