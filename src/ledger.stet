@@ -79,6 +79,34 @@ pub spec fn Ledger.can_release(self, pocket: Str) -> Bool {
   @parts.get(pocket) is some(part) and @has_room_for(-part.grams, part.offset)
 }
 
+// Whether `moment` is what the wrist would bear with `grams` more at `offset`.
+pub spec fn Ledger.would_bear(self, moment: MassMoment, grams: Int, offset: Offset) -> Bool {
+  moment.x == @totals.moment.x + grams * offset.x
+    and moment.y == @totals.moment.y + grams * offset.y
+    and moment.z == @totals.moment.z + grams * offset.z
+}
+
+// Whether this is the reason to give, if the step is refused. The limit is the last to be judged.
+pub spec fn Ledger.explains_tool_change(self, refusal: Refusal, tool: Tool) -> Bool {
+  if not @parts.is_empty() { return refusal is :holding_parts }
+  refusal is :over_limit(moment)
+    and moment.x == moment_x(tool.components)
+    and moment.y == moment_y(tool.components)
+    and moment.z == moment_z(tool.components)
+}
+
+pub spec fn Ledger.explains_pick(self, refusal: Refusal, pocket: Str, part: Entry) -> Bool {
+  if not @tool.pockets.has(pocket) { return refusal is :no_such_pocket }
+  if @parts.has(pocket) { return refusal is :pocket_full }
+  refusal is :over_limit(moment) and @would_bear(moment, part.grams, part.offset)
+}
+
+pub spec fn Ledger.explains_release(self, refusal: Refusal, pocket: Str) -> Bool {
+  if not @tool.pockets.has(pocket) { return refusal is :no_such_pocket }
+  part = @parts.get(pocket) else return refusal is :pocket_empty
+  refusal is :over_limit(moment) and @would_bear(moment, -part.grams, part.offset)
+}
+
 // Whether everything but one pocket's part and the totals is as it was `before`.
 pub spec fn Ledger.differs_only_at(self, pocket: Str, before: Ledger) -> Bool {
   @limit == before.limit and identical(@tool, before.tool) and every other: Text {
@@ -96,6 +124,7 @@ pub fn Ledger.new(limit: Limit) -> Ledger {
 
 pub fn Ledger.check_tool_change(self, tool: Tool) -> Totals fails Refusal {
   claim succeeds == (@parts.is_empty() and can_carry(tool, @limit))
+  claim if fails refusal { @explains_tool_change(refusal, tool) }
   claim if succeeds { are_sums(result, tool.components, @parts) }
 
   if not @parts.is_empty() { fail :holding_parts }
@@ -105,6 +134,7 @@ pub fn Ledger.check_tool_change(self, tool: Tool) -> Totals fails Refusal {
 // Replaces the whole tool. It's judged as one, so a counterweight may come after what it balances.
 pub fn Ledger.change_tool(edit self, tool: Tool) fails Refusal {
   claim succeeds == ((old @parts).is_empty() and can_carry(tool, old @limit))
+  claim if fails refusal { @explains_tool_change(refusal, tool) }
   claim if fails { identical(self, old self) }
   claim if succeeds {
     identical(@tool, tool) and @parts.is_empty() and @limit == old @limit
@@ -116,6 +146,7 @@ pub fn Ledger.change_tool(edit self, tool: Tool) fails Refusal {
 
 pub fn Ledger.check_pick(self, pocket: Str, part: Entry) -> Totals fails Refusal {
   claim succeeds == @can_pick(pocket, part)
+  claim if fails refusal { @explains_pick(refusal, pocket, part) }
 
   if not @tool.pockets.has(pocket) { fail :no_such_pocket }
   if @parts.has(pocket) { fail :pocket_full }
@@ -125,6 +156,7 @@ pub fn Ledger.check_pick(self, pocket: Str, part: Entry) -> Totals fails Refusal
 // Puts a part in an empty pocket.
 pub fn Ledger.pick(edit self, pocket: Str, part: Entry) fails Refusal {
   claim succeeds == (old self).can_pick(pocket, part)
+  claim if fails refusal { @explains_pick(refusal, pocket, part) }
   claim if fails { identical(self, old self) }
   claim if succeeds {
     @parts.get(pocket) == part and @differs_only_at(pocket, old self)
@@ -138,6 +170,7 @@ pub fn Ledger.pick(edit self, pocket: Str, part: Entry) fails Refusal {
 
 pub fn Ledger.check_release(self, pocket: Str) -> Totals fails Refusal {
   claim succeeds == @can_release(pocket)
+  claim if fails refusal { @explains_release(refusal, pocket) }
 
   if not @tool.pockets.has(pocket) { fail :no_such_pocket }
   part = @parts.get(pocket) else fail :pocket_empty
@@ -147,6 +180,7 @@ pub fn Ledger.check_release(self, pocket: Str) -> Totals fails Refusal {
 // Lets go of a pocket's part. That's refused if the rest would be past the limit without it.
 pub fn Ledger.release(edit self, pocket: Str) fails Refusal {
   claim succeeds == (old self).can_release(pocket)
+  claim if fails refusal { @explains_release(refusal, pocket) }
   claim if fails { identical(self, old self) }
   claim if succeeds {
     not @parts.has(pocket) and @differs_only_at(pocket, old self)
