@@ -5,40 +5,70 @@ import unicode
 import ./input { Layout, Step }
 import ./ledger { Ledger, Refusal }
 import ./loads { Limit, MassMoment, within }
+import ./report_rules { allows, are_followed, is_bare, leads_to, shows }
 
 pub data Report { text: Text, has_refusal: Bool }
+
+// The report's cells, with the headings first.
+data Table {
+  rows: List<List<Text>>,
+  has_refusal: Bool,
+  ledgers: ProofOnly<List<Ledger>>,  // The ledger before each step, and then after the last.
+}
 
 const headings: List<Text> = ["#", "step", "mass", "x", "y", "z", "moment", "result"]
 const alignments: List<unicode.Align> = [:right, :left, :right, :right, :right, :right, :right]
 
 // Step 0 fits the layout's first tool. After a refusal, it carries on with the load unchanged.
 pub fn run(layout: Layout, steps: [Step]) -> Report {
+  claim any tabulate(used_layout, taken) returned table {
+    identical(used_layout, layout)
+      and taken == [Step.change(layout.tools.key_at(0))] + steps
+      and result.has_refusal == table.has_refusal
+      and any unicode.format_table(rows, _) returned text {
+        rows == table.rows and result.text.ends_with(text)
+      }
+  }
+
+  table = tabulate(layout, [Step.change(layout.tools.key_at(0))] + steps)
+  title = "Masses are in g and moments in g*mm. The wrist's limit is {layout.limit}.\n"
+  text = title + unicode.format_table(table.rows, alignments)
+  Report { text, has_refusal: table.has_refusal }
+}
+
+// Takes each step once and in order, from a bare flange, and gives each one row.
+fn tabulate(layout: Layout, steps: [Step]) -> Table {
+  spec ledgers = result.ledgers
+  claim result.rows.size == steps.size + 1 and ledgers.size == steps.size + 1
+  claim is_bare(ledgers[0], layout.limit)
+  claim are_followed(layout, steps, steps.size, ledgers, result.rows)
+  claim result.has_refusal == any at, step in steps { not allows(ledgers[at], step, layout) }
+
   var ledger = Ledger.new(layout.limit), rows: List<List<Text>> = [headings], has_refusal = false
-  for number, step in [Step.change(layout.tools.key_at(0))] + steps {
-    var outcome = "ok"
-    take_step(edit ledger, step, layout) catch refusal {
-      outcome = "refused: {explain(refusal, layout.limit)}"
+  spec var history: List<Ledger> = [ledger]
+  for number, step in steps {
+    invariant rows.size == number + 1 and history.size == number + 1
+    invariant is_bare(history[0], layout.limit) and identical(history[number], ledger)
+    invariant are_followed(layout, steps, number, history, rows)
+    invariant has_refusal == any at in 0..number { not allows(history[at], steps[at], layout) }
+
+    var refusal: Refusal? = none
+    take_step(edit ledger, step, layout) catch reason {
+      refusal = reason
       has_refusal = true
     }
 
-    moment = ledger.totals.moment
-    rows.push([
-      "{number}",
-      describe(step),
-      "{ledger.totals.grams}",
-      "{moment.x}",
-      "{moment.y}",
-      "{moment.z}",
-      "{length(moment)}",
-      outcome,
-    ])
+    rows.push(row(number, step, ledger, refusal))
+    spec history += [ledger]
   }
 
-  title = "Masses are in g and moments in g*mm. The wrist's limit is {layout.limit}.\n"
-  Report { text: title + unicode.format_table(rows, alignments), has_refusal }
+  Table { rows, has_refusal, ledgers: proof_only(history) }
 }
 
 fn take_step(edit ledger: Ledger, step: Step, layout: Layout) fails Refusal {
+  claim succeeds == allows(old ledger, step, layout)
+  claim leads_to(old ledger, step, layout, ledger)
+
   match step {
     :pick(pocket, part) => ledger.pick(pocket, part)
     :release(pocket) => ledger.release(pocket)
@@ -48,6 +78,22 @@ fn take_step(edit ledger: Ledger, step: Step, layout: Layout) fails Refusal {
       ledger.change_tool(tool)
     }
   }
+}
+
+fn row(number: Int, step: Step, ledger: Ledger, refusal: Refusal?) -> List<Text> {
+  claim shows(result, number, step, ledger.totals, refusal is none)
+
+  moment = ledger.totals.moment
+  [
+    "{number}",
+    describe(step),
+    "{ledger.totals.grams}",
+    "{moment.x}",
+    "{moment.y}",
+    "{moment.z}",
+    "{length(moment)}",
+    if refusal is some(reason) { "refused: {explain(reason, ledger.limit)}" } else { "ok" },
+  ]
 }
 
 fn describe(step: Step) -> Text {

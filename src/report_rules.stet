@@ -1,0 +1,92 @@
+// What the report's rows have to say. Only the claims in report.stet use this.
+
+import ./input { Layout, Step }
+import ./ledger { Ledger, Tool, can_carry }
+import ./loads { Limit, Totals }
+
+// Whether each of the first `count` steps leads from its ledger to the next, which its row shows.
+pub spec fn are_followed(
+  layout: Layout,
+  steps: [Step],
+  count: Int,
+  ledgers: [Ledger],
+  rows: [List<Text>],
+) -> Bool {
+  count <= steps.size and count < ledgers.size and count < rows.size and every at in 0..count {
+    leads_to(ledgers[at], steps[at], layout, ledgers[at + 1])
+      and shows(
+        rows[at + 1],
+        at,
+        steps[at],
+        ledgers[at + 1].totals,
+        allows(ledgers[at], steps[at], layout),
+      )
+  }
+}
+
+pub spec fn is_bare(ledger: Ledger, limit: Limit) -> Bool {
+  ledger.limit == limit
+    and ledger.parts.is_empty()
+    and ledger.tool.components.is_empty()
+    and ledger.tool.pockets.is_empty()
+}
+
+pub spec fn allows(before: Ledger, step: Step, layout: Layout) -> Bool {
+  match step {
+    :pick(pocket, part) => before.can_pick(pocket, part)
+    :release(pocket) => before.can_release(pocket)
+    :release_all => true
+    :change(name) => {
+      tool = layout.tools.get(name) else return false
+      before.parts.is_empty() and can_carry(tool, before.limit)
+    }
+  }
+}
+
+// Whether the step, allowed or refused, turns `before` into `after`.
+pub spec fn leads_to(before: Ledger, step: Step, layout: Layout, after: Ledger) -> Bool {
+  opaque
+
+  if not allows(before, step, layout) { return identical(after, before) }
+  match step {
+    :pick(pocket, part) => after.parts.get(pocket) == part and after.differs_only_at(pocket, before)
+    :release(pocket) => not after.parts.has(pocket) and after.differs_only_at(pocket, before)
+    :release_all => carries_only(after, before.tool, before.limit)
+    :change(name) =>
+      layout.tools.get(name) is some(tool) and carries_only(after, tool, before.limit)
+  }
+}
+
+spec fn carries_only(ledger: Ledger, tool: Tool, limit: Limit) -> Bool {
+  ledger.parts.is_empty() and identical(ledger.tool, tool) and ledger.limit == limit
+}
+
+// Whether a row names its step, has these totals, and says whether the step was allowed. It leaves
+// out the moment's length, and the wording of a refusal's reason.
+pub spec fn shows(
+  cells: [Text],
+  number: Int,
+  step: Step,
+  totals: Totals,
+  is_allowed: Bool,
+) -> Bool {
+  opaque
+
+  cells.size == 8
+    and cells[0] == signed_decimal(number)
+    and names(cells[1], step)
+    and cells[2] == signed_decimal(totals.grams)
+    and cells[3] == signed_decimal(totals.moment.x)
+    and cells[4] == signed_decimal(totals.moment.y)
+    and cells[5] == signed_decimal(totals.moment.z)
+    and if is_allowed { cells[7] == "ok" } else { cells[7].starts_with("refused: ") }
+}
+
+spec fn names(cell: Str, step: Step) -> Bool {
+  match step {
+    :pick(pocket, _) => cell == "pick " + pocket
+    :release(pocket) => cell == "release " + pocket
+    :release_all => cell == "release-all"
+    :change(tool) => cell == "change " + tool
+  }
+}
