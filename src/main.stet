@@ -28,13 +28,40 @@ fn parse_file<T: Owned>(path: Path, parse: fn(Str) -> T fails input.BadLine) -> 
   }
 }
 
+spec fn was_read_from(path: Path, text: Str) -> Bool {
+  any io.read_text(from, _) returned contents { from == path and contents == text }
+}
+
 fn report_on(layout_path: Path, sequence_path: Path) -> report.Report fails BadInput {
+  // It reports on what each file holds, and on nothing else.
+  claim before input.parse_layout(text) { was_read_from(layout_path, text) }
+  claim before input.parse_sequence(text, _) { was_read_from(sequence_path, text) }
+  claim if succeeds {
+    any report.run(layout, steps) returned made {
+      made == result
+        and (any input.parse_layout(_) returned parsed { identical(parsed, layout) })
+        and any input.parse_sequence(_, _) returned parsed { parsed == steps }
+    }
+  }
+
   layout = parse_file(layout_path, text => input.parse_layout(text))
   steps = parse_file(sequence_path, text => input.parse_sequence(text, layout))
   report.run(layout, steps)
 }
 
 fn main() -> u8 {
+  claim report_on.calls.size <= 1
+  claim if report_on failed _ { result == 2 and io.write_stdout never called }
+  claim if io.write_stdout failed _ { result == 3 }
+  claim if io.write_stdout never failed {
+    every report_on(_, _) returned made {
+      io.printed() == made.text.bytes and result == if made.has_refusal { 1 } else { 0 }
+    }
+  }
+
+  // Only `--help` or a bad argument ends it without a report being tried.
+  claim report_on called or cli.read failed _
+
   options = cli.read<Options>("load-ledger") catch e { return cli.report(e) }
   loads = report_on(options.layout.path(), options.sequence.path()) catch e {
     return io.report(2, "load-ledger: {system.unquoted_line(e.message)}")
