@@ -24,6 +24,7 @@ pub table Problem    | message: Str {
   bad_limit          | "the limit must be a whole number of gram-millimetres, from 0 to 9223372036854775807"
   bad_mass           | "a mass must be a whole number of grams, from 0 to 4294967295"
   bad_offset         | "an offset must be a whole number of millimetres, from -2147483648 to 2147483647"
+  return_in_comment  | "a comment goes on after a carriage return, but a line has to end with LF or CR LF"
 }
 
 pub data BadLine { number: Int, problem: Problem }
@@ -51,7 +52,13 @@ pub fn parse_sequence(text: Str, layout: Layout) -> List<Step> fails BadLine {
 // Passes on the words of each line that has any, and adds the line's number to a problem.
 fn for_each_line(text: Str, handle: fn([Str]) fails Problem) fails BadLine {
   for index, line in text.lines() {
-    (before_comment, _) = line.cut('#')
+    (before_comment, after_mark) = line.cut('#')
+
+    // An editor may show what follows a lone CR as a new line, which the comment would hide.
+    if after_mark is some(comment) and comment.trim_end().has('\r') {
+      fail BadLine { number: index + 1, problem: :return_in_comment }
+    }
+
     words = before_comment.words().list()
     if words.is_empty() { continue }
     handle(words) catch problem { fail BadLine { number: index + 1, problem } }
