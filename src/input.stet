@@ -1,5 +1,6 @@
 // Reads the command's files. Each line is a few words, and # starts a comment.
 
+import ./input_rules { hides_a_line, suits_a_sequence, spells_step, spells_steps, words_in }
 import ./ledger { Tool }
 import ./loads { Entry, Grams, Limit, Millimetres, Offset }
 
@@ -31,12 +32,19 @@ pub data BadLine { number: Int, problem: Problem }
 
 pub fn parse_layout(text: Str) -> Layout fails BadLine {
   var limit: Limit? = none, tools = Map<Text, Tool>()
-  for_each_line(text, words => {
-    if limit is none { limit = parse_limit(words) } else { add_to_layout(edit tools, words) }
-  })
+  lines = text.lines()
+  for index, line in lines {
+    {
+      words = split_line(line)
+      if words.is_empty() { continue }
+      if limit is none { limit = parse_limit(words) } else { add_to_layout(edit tools, words) }
+    } catch problem {
+      fail BadLine { number: index + 1, problem }
+    }
+  }
 
   // What's missing is reported at the line after the last.
-  end = text.lines().size + 1
+  end = lines.size + 1
   wrist_limit = limit else fail BadLine { number: end, problem: :no_limit }
   if tools.is_empty() { fail BadLine { number: end, problem: :no_tool } }
   Layout { limit: wrist_limit, tools }
@@ -44,25 +52,45 @@ pub fn parse_layout(text: Str) -> Layout fails BadLine {
 
 // Each tool that the steps name is in the layout. Pockets are left for the ledger to judge.
 pub fn parse_sequence(text: Str, layout: Layout) -> List<Step> fails BadLine {
+  claim if succeeds { spells_steps(text.lines(), result, layout) }
+
+  // It fails at the first bad line, and only there.
+  claim if succeeds {
+    every line in text.lines() { suits_a_sequence(line, layout) }
+  }
+
+  claim if fails bad {
+    1 <= bad.number <= text.lines().size
+      and not suits_a_sequence(text.lines()[bad.number - 1], layout)
+      and every line in text.lines()[..bad.number - 1] { suits_a_sequence(line, layout) }
+  }
+
   var steps = List<Step>()
-  for_each_line(text, words => steps.push(parse_step(words, layout)))
+  lines = text.lines()
+  for index, line in lines {
+    invariant spells_steps(lines[..index], steps, layout)
+    invariant every done in lines[..index] { suits_a_sequence(done, layout) }
+
+    {
+      words = split_line(line)
+      if not words.is_empty() { steps.push(parse_step(words, layout)) }
+    } catch problem {
+      fail BadLine { number: index + 1, problem }
+    }
+  }
+
   steps
 }
 
-// Passes on the words of each line that has any, and adds the line's number to a problem.
-fn for_each_line(text: Str, handle: fn([Str]) fails Problem) fails BadLine {
-  for index, line in text.lines() {
-    (before_comment, after_mark) = line.cut('#')
+// Returns the words before any comment.
+fn split_line(line: Str) -> List<Str> fails Problem {
+  claim if hides_a_line(line) { fails } else { succeeds and result == words_in(line) }
 
-    // An editor may show what follows a lone CR as a new line, which the comment would hide.
-    if after_mark is some(comment) and comment.trim_end().has('\r') {
-      fail BadLine { number: index + 1, problem: :return_in_comment }
-    }
+  (before_comment, after_mark) = line.cut('#')
 
-    words = before_comment.words().list()
-    if words.is_empty() { continue }
-    handle(words) catch problem { fail BadLine { number: index + 1, problem } }
-  }
+  // An editor may show what follows a lone CR as a new line, which the comment would hide.
+  if after_mark is some(comment) and comment.trim_end().has('\r') { fail :return_in_comment }
+  before_comment.words().list()
 }
 
 fn parse_limit(words: [Str]) -> Limit fails Problem {
@@ -92,6 +120,11 @@ fn add_to_layout(edit tools: Map<Text, Tool>, words: [Str]) fails Problem {
 }
 
 fn parse_step(words: [Str], layout: Layout) -> Step fails Problem {
+  claim if succeeds { spells_step(words, result, layout) }
+  claim if fails {
+    every step: Step { not spells_step(words, step, layout) }
+  }
+
   match words {
     ["pick", pocket, grams, "at", x, y, z] => :pick(pocket, parse_entry(grams, x, y, z))
     ["release", pocket] => :release(pocket)
