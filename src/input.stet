@@ -1,6 +1,6 @@
 // Reads the command's files. Each line is a few words, and # starts a comment.
 
-import ./input_rules { hides_a_line, suits_a_sequence, spells_step, spells_steps, words_in }
+import ./input_rules as rules
 import ./ledger { Tool }
 import ./loads { Entry, Grams, Limit, Millimetres, Offset }
 
@@ -31,9 +31,21 @@ pub table Problem    | message: Str {
 pub data BadLine { number: Int, problem: Problem }
 
 pub fn parse_layout(text: Str) -> Layout fails BadLine {
+  // Nothing that the file lists is dropped, changed or put on another tool, and nothing is added.
+  claim if succeeds {
+    rules.has_every_line(text.lines(), text.lines().size, result.limit, result.tools)
+  }
+
+  claim if succeeds { rules.has_one_for_each(text.lines(), result.tools) }
+  claim if succeeds { rules.count_lines(text.lines(), "limit") == 1 }
+
   var limit: Limit? = none, tools = Map<Text, Tool>()
   lines = text.lines()
   for index, line in lines {
+    invariant rules.has_every_line(lines, index, limit, tools)
+    invariant rules.has_one_for_each(lines[..index], tools)
+    invariant rules.count_lines(lines[..index], "limit") == if limit is none { 0 } else { 1 }
+
     {
       words = split_line(line)
       if words.is_empty() { continue }
@@ -52,24 +64,24 @@ pub fn parse_layout(text: Str) -> Layout fails BadLine {
 
 // Each tool that the steps name is in the layout. Pockets are left for the ledger to judge.
 pub fn parse_sequence(text: Str, layout: Layout) -> List<Step> fails BadLine {
-  claim if succeeds { spells_steps(text.lines(), result, layout) }
+  claim if succeeds { rules.spells_steps(text.lines(), result, layout) }
 
   // It fails at the first bad line, and only there.
   claim if succeeds {
-    every line in text.lines() { suits_a_sequence(line, layout) }
+    every line in text.lines() { rules.suits_a_sequence(line, layout) }
   }
 
   claim if fails bad {
     1 <= bad.number <= text.lines().size
-      and not suits_a_sequence(text.lines()[bad.number - 1], layout)
-      and every line in text.lines()[..bad.number - 1] { suits_a_sequence(line, layout) }
+      and not rules.suits_a_sequence(text.lines()[bad.number - 1], layout)
+      and every line in text.lines()[..bad.number - 1] { rules.suits_a_sequence(line, layout) }
   }
 
   var steps = List<Step>()
   lines = text.lines()
   for index, line in lines {
-    invariant spells_steps(lines[..index], steps, layout)
-    invariant every done in lines[..index] { suits_a_sequence(done, layout) }
+    invariant rules.spells_steps(lines[..index], steps, layout)
+    invariant every done in lines[..index] { rules.suits_a_sequence(done, layout) }
 
     {
       words = split_line(line)
@@ -84,7 +96,7 @@ pub fn parse_sequence(text: Str, layout: Layout) -> List<Step> fails BadLine {
 
 // Returns the words before any comment.
 fn split_line(line: Str) -> List<Str> fails Problem {
-  claim if hides_a_line(line) { fails } else { succeeds and result == words_in(line) }
+  claim if rules.hides_a_line(line) { fails } else { succeeds and result == rules.words_in(line) }
 
   (before_comment, after_mark) = line.cut('#')
 
@@ -94,6 +106,8 @@ fn split_line(line: Str) -> List<Str> fails Problem {
 }
 
 fn parse_limit(words: [Str]) -> Limit fails Problem {
+  claim if succeeds { rules.spells_limit(words, result) }
+
   ["limit", word] = words else fail :no_limit
   number = word.to_int() else fail :bad_limit
   Limit.of(number) else fail :bad_limit
@@ -101,6 +115,17 @@ fn parse_limit(words: [Str]) -> Limit fails Problem {
 
 // A repeated name is refused, since one cup that replaced another would leave its mass uncounted.
 fn add_to_layout(edit tools: Map<Text, Tool>, words: [Str]) fails Problem {
+  claim if succeeds { rules.is_in_tool(words, tools, tools.size - 1) }
+  claim if succeeds {
+    tools.size == (old tools).size + Int(rules.begins_with(words, "tool"))
+      and rules.component_count(tools)
+        == rules.component_count(old tools) + Int(rules.begins_with(words, "component"))
+      and rules.pocket_count(tools)
+        == rules.pocket_count(old tools) + Int(rules.begins_with(words, "pocket"))
+  }
+
+  claim if succeeds { rules.keeps(old tools, tools) }
+
   if words is ["tool", name] {
     if tools.has(name) { fail :repeated_tool }
     tools[name] = Tool {}
@@ -120,9 +145,9 @@ fn add_to_layout(edit tools: Map<Text, Tool>, words: [Str]) fails Problem {
 }
 
 fn parse_step(words: [Str], layout: Layout) -> Step fails Problem {
-  claim if succeeds { spells_step(words, result, layout) }
+  claim if succeeds { rules.spells_step(words, result, layout) }
   claim if fails {
-    every step: Step { not spells_step(words, step, layout) }
+    every step: Step { not rules.spells_step(words, step, layout) }
   }
 
   match words {

@@ -1,6 +1,8 @@
 // What the files' lines mean, as README.md gives it. Only the claims in input.stet use this.
 
+import maps
 import ./input { Layout, Step }
+import ./ledger { Tool }
 import ./loads { Entry }
 
 pub type Words = List<List<u8>>
@@ -52,4 +54,63 @@ pub spec fn suits_a_sequence(line: Str, layout: Layout) -> Bool {
   words = words_in(line)
   not hides_a_line(line)
     and (words.size == 0 or any step: Step { spells_step(words, step, layout) })
+}
+
+pub spec fn begins_with(words: Words, keyword: Str) -> Bool {
+  words.size > 0 and words[0] == keyword
+}
+
+pub spec fn count_lines(lines: [Str], keyword: Str) -> Int {
+  lines.count(line => begins_with(words_in(line), keyword))
+}
+
+pub spec fn spells_limit(words: Words, limit: Int) -> Bool {
+  words.size == 2 and words[0] == "limit" and parsed_int(words[1]) == limit
+}
+
+// Whether the tool at this position has the name, the component or the pocket that a line gives.
+pub spec fn is_in_tool(words: Words, tools: Map<Text, Tool>, position: Int) -> Bool {
+  if not 0 <= position < tools.size or words.size < 2 { return false }
+  tool = tools.value_at(position)
+  if words[0] == "tool" { return tools.key_at(position) == words[1] }
+  if words[0] == "pocket" { return tool.pockets.has(words[1]) }
+  words[0] == "component"
+    and tool.components.get(words[1]) is some(entry)
+    and spells_entry(words[2..], entry)
+}
+
+pub spec fn component_count(tools: Map<Text, Tool>) -> Int {
+  maps.sum(tools, tool => tool.components.size)
+}
+
+pub spec fn pocket_count(tools: Map<Text, Tool>) -> Int {
+  maps.sum(tools, tool => tool.pockets.size)
+}
+
+// Whether each of the first `count` lines is blank, is the limit, or is in the tool last begun.
+pub spec fn has_every_line(lines: [Str], count: Int, limit: Int?, tools: Map<Text, Tool>) -> Bool {
+  count <= lines.size and every at in 0..count {
+    words = words_in(lines[at])
+    words.size == 0
+      or (limit is some(number) and spells_limit(words, number))
+      or is_in_tool(words, tools, count_lines(lines[..at + 1], "tool") - 1)
+  }
+}
+
+// Whether there's one tool, component or pocket for each such line, so none is merged or made up.
+pub spec fn has_one_for_each(lines: [Str], tools: Map<Text, Tool>) -> Bool {
+  tools.size == count_lines(lines, "tool")
+    and component_count(tools) == count_lines(lines, "component")
+    and pocket_count(tools) == count_lines(lines, "pocket")
+}
+
+// Whether each tool is where it was, and still has its components and pockets.
+pub spec fn keeps(before: Map<Text, Tool>, after: Map<Text, Tool>) -> Bool {
+  before.size <= after.size and every at in 0..before.size {
+    after.key_at(at) == before.key_at(at)
+      and (every name in before.value_at(at).pockets { after.value_at(at).pockets.has(name) })
+      and every name, entry in before.value_at(at).components {
+        after.value_at(at).components.get(name) == entry
+      }
+  }
 }
