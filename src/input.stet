@@ -13,6 +13,11 @@ pub type Step =
   | release_all
   | change(tool: Text)
 
+// Whether the layout has any tool that the step names.
+pub spec fn Step.names_known_tools(self, layout: Layout) -> Bool {
+  if self is :change(tool) { layout.tools.has(tool) } else { true }
+}
+
 pub table Problem    | message: Str {
   no_limit           | "a layout begins with `limit GRAM_MILLIMETRES`"
   no_tool            | "expected `tool NAME` after the limit"
@@ -65,6 +70,9 @@ pub fn parse_layout(text: Str) -> Layout fails BadLine {
 // Each tool that the steps name is in the layout. Pockets are left for the ledger to judge.
 pub fn parse_sequence(text: Str, layout: Layout) -> List<Step> fails BadLine {
   claim if succeeds { rules.spells_steps(text.lines(), result, layout) }
+  claim if succeeds {
+    every step in result { step.names_known_tools(layout) }
+  }
 
   // It fails at the first bad line, and only there.
   claim if succeeds {
@@ -81,6 +89,7 @@ pub fn parse_sequence(text: Str, layout: Layout) -> List<Step> fails BadLine {
   lines = text.lines()
   for index, line in lines {
     invariant rules.spells_steps(lines[..index], steps, layout)
+    invariant every step in steps { step.names_known_tools(layout) }
     invariant every done in lines[..index] { rules.suits_a_sequence(done, layout) }
 
     {

@@ -4,6 +4,7 @@
 // bad, and 3 if the report couldn't be written.
 
 must be proved
+must not panic
 
 import cli
 import io

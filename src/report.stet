@@ -21,6 +21,8 @@ const alignments: List<unicode.Align> = [:right, :left, :right, :right, :right, 
 
 // Step 0 fits the layout's first tool. After a refusal, it carries on with the load unchanged.
 pub fn run(layout: Layout, steps: [Step]) -> Report {
+  proved require every step in steps { step.names_known_tools(layout) }
+
   claim any tabulate(used_layout, taken) returned table {
     identical(used_layout, layout)
       and taken == [Step.change(layout.tools.key_at(0))] + steps
@@ -38,6 +40,8 @@ pub fn run(layout: Layout, steps: [Step]) -> Report {
 
 // Takes each step once and in order, from a bare flange, and gives each one row.
 fn tabulate(layout: Layout, steps: [Step]) -> Table {
+  proved require every step in steps { step.names_known_tools(layout) }
+
   spec ledgers = result.ledgers
   claim result.rows.size == steps.size + 1 and ledgers.size == steps.size + 1
   claim is_bare(ledgers[0], layout.limit)
@@ -66,6 +70,8 @@ fn tabulate(layout: Layout, steps: [Step]) -> Table {
 }
 
 fn take_step(edit ledger: Ledger, step: Step, layout: Layout) fails Refusal {
+  proved require step.names_known_tools(layout)
+
   claim succeeds == allows(old ledger, step, layout)
   claim leads_to(old ledger, step, layout, ledger)
 
@@ -73,10 +79,7 @@ fn take_step(edit ledger: Ledger, step: Step, layout: Layout) fails Refusal {
     :pick(pocket, part) => ledger.pick(pocket, part)
     :release(pocket) => ledger.release(pocket)
     :release_all => ledger.release_all()
-    :change(name) => {
-      tool = layout.tools.get(name) else panic("a sequence only names its layout's tools")
-      ledger.change_tool(tool)
-    }
+    :change(name) => ledger.change_tool(layout.tools[name])
   }
 }
 
