@@ -34,6 +34,8 @@ test "a bad line of a layout is reported with its number" {
     ("tool t", Problem.repeated_tool),
     ("component c 1 at 0 0 0", Problem.repeated_component),
     ("pocket p", Problem.repeated_pocket),
+    ("Pocket q", Problem.bad_layout_line),
+    ("tool u v", Problem.bad_layout_line),
     ("limit 6", Problem.bad_layout_line),
     ("component d 1 at 0 0", Problem.bad_layout_line),
     ("component d -1 at 0 0 0", Problem.bad_mass),
@@ -48,6 +50,28 @@ test "a bad line of a layout is reported with its number" {
     number: 6,
     problem,
   }
+}
+
+test "a name can't be repeated later either" {
+  layout =
+    "limit 5\ntool t\ntool u\ncomponent c 0 at 0 0 0\ncomponent d 1 at 0 0 0\npocket p\npocket q\n"
+  (line, problem) = each(
+    ("tool t", Problem.repeated_tool),
+    ("component c 0 at 0 0 0", Problem.repeated_component),
+    ("pocket p", Problem.repeated_pocket),
+  )
+
+  expect parse_layout(layout + line) fails BadLine { number: 8, problem }
+}
+
+test "a layout may have the ends of each range, and a byte-order mark" {
+  limit = each(0, 9_223_372_036_854_775_807)
+  grams = each(0, 4_294_967_295)
+  end = each(-2_147_483_648, 2_147_483_647)
+  layout = parse_layout("\u{feff}limit {limit}\ntool t\ncomponent c {grams} at {end} {end} {end}")
+  expect layout.limit == limit
+  expect layout.tools["t"].components["c"]
+    == Entry { grams, offset: Offset { x: end, y: end, z: end } }
 }
 
 fn sequence(text: Str) -> List<Step> { parse_sequence(text, parse_layout("limit 5\ntool t")) }
@@ -65,6 +89,8 @@ test "a bad step is reported with its line's number" {
     ("pick p 1 at 0 0 0 0", Problem.bad_step),
     ("pick p -1 at 0 0 0", Problem.bad_mass),
     ("change u", Problem.unknown_tool),
+    ("change T", Problem.unknown_tool),
+    ("Release p", Problem.bad_step),
   )
 
   expect sequence("release-all\n{line}") fails BadLine { number: 2, problem }

@@ -65,6 +65,8 @@ test "bad input exits with 2, and reports no steps" with scenarios {
     expect run_command("layout typo") == bad_input("typo:2: the layout has no tool with that name")
     expect run_command("empty picks")
       == bad_input("empty:1: a layout begins with `limit GRAM_MILLIMETRES`")
+    write_file("latin-1", concat(["release ", [u8(0xd6)], "l"]))
+    expect run_command("layout latin-1") == bad_input("latin-1: it isn't UTF-8 text")
     expect run_command("layout x") == bad_input("x: no such file or folder")
     expect run_command("layout").exit_code == 2
     expect run_command("--help").stdout.contains("usage")

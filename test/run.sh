@@ -31,6 +31,12 @@ expect_text out 'refused: the moment would be 501, which is over 500'
 expect_exit 2 "$PROGRAM" layout missing
 expect_text err 'no such file or folder'
 
+# A report that's lost mustn't look like a verdict.
+if [ -w /dev/full ]; then
+  expect_exit 3 sh -c '"$PROGRAM" layout at-limit > /dev/full'
+  expect_text err 'the report is incomplete'
+fi
+
 # A huge gripper, with the largest numbers allowed. Its parts balance in pairs, and once they've all
 # been released only the tool's mass is left.
 awk 'BEGIN {
@@ -48,3 +54,11 @@ expect_exit 0 "$PROGRAM" layout sequence
 tail -n 2 out | tr -s ' ' > last
 expect_text last '199999 release p99998 429501024467295 -9223372030412324865 0 0 9223372030412324865 ok'
 expect_text last '200000 release p99999 429496729500000 0 0 0 0 ok'
+
+# One refusal after all of those is still reported.
+echo 'release p0' >> sequence
+expect_exit 1 "$PROGRAM" layout sequence
+wc -l < out > count
+expect_text count 200004
+tail -n 1 out | tr -s ' ' > last
+expect_text last '200001 release p0 429496729500000 0 0 0 0 refused: that pocket is empty'
