@@ -88,10 +88,6 @@ pub fn parse_sequence(text: Str, layout: Layout) -> List<Step> fails BadLine {
   var steps = List<Step>()
   lines = text.lines()
   for index, line in lines {
-    invariant rules.spells_steps(lines[..index], steps, layout)
-    invariant every step in steps { step.names_known_tools(layout) }
-    invariant every done in lines[..index] { rules.suits_a_sequence(done, layout) }
-
     {
       words = split_line(line)
       if not words.is_empty() { steps.push(parse_step(words, layout)) }

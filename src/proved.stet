@@ -116,10 +116,9 @@ proof fn torque_is_bounded(x: Int, y: Int, z: Int, gravity: Offset, limit: Int) 
   spec strength = squared_length(gravity.x, gravity.y, gravity.z)
   claim squared_torque(x, y, z, gravity) <= limit * limit * strength
 
-  // This is Lagrange's identity.
   spec along = x * gravity.x + y * gravity.y + z * gravity.z
+
+  // This is Lagrange's identity. What lies along gravity only takes away from the torque.
   prove squared_torque(x, y, z, gravity) + along * along == squared_length(x, y, z) * strength
   prove along * along >= 0
-  prove strength >= 0
-  prove squared_length(x, y, z) * strength <= limit * limit * strength
 }

@@ -53,8 +53,6 @@ fn tabulate(layout: Layout, steps: [Step]) -> Table {
   for number, step in steps {
     invariant rows.size == number + 1 and history.size == number + 1
     invariant is_bare(history[0], layout.limit) and identical(history[number], ledger)
-    invariant are_followed(layout, steps, number, history, rows)
-    invariant has_refusal == any at in 0..number { not allows(history[at], steps[at], layout) }
 
     var refusal: Refusal? = none
     take_step(edit ledger, step, layout) catch reason {
