@@ -7,11 +7,47 @@ stet new app tool empty
 cd app
 stet add "$library" cell/ledger
 
+# Every type, call and field that README.md offers can be reached from there.
 cat > src/main.stet <<'END'
-import cell/ledger { Ledger }
+import cell/ledger { Ledger, Refusal, Tool }
+import cell/ledger/loads { Entry, Grams, Limit, Millimetres, Offset, Totals }
 
-fn main() { Console.print("{Ledger.new(500).limit}") }
+fn show(totals: Totals) {
+  Console.print("{totals.grams} g, {totals.moment.x} {totals.moment.y} {totals.moment.z}")
+}
+
+fn main() {
+  limit = Limit.of(500) else panic("it's in range")
+  grams = Grams.of(10) else panic("it's in range")
+  x = Millimetres.of(30) else panic("it's in range")
+  plate = Entry { grams, offset: Offset { x, y: 0, z: 0 } }
+  part = Entry { grams, offset: Offset { x: 0, y: 40, z: 0 } }
+  tool = Tool { components: Map.of_pairs([("plate", plate)]), pockets: Set.of(["a", "b"]) }
+
+  var wrist = Ledger.new(limit)
+  show(wrist.check_tool_change(tool))
+  wrist.change_tool(tool)
+  show(wrist.check_pick("a", part))
+  wrist.pick("a", part)
+  wrist.pick("b", part) catch Refusal(refusal) {
+    if refusal is :over_limit(moment) { Console.print("refused at y = {moment.y}") }
+  }
+
+  Console.print("{wrist.parts.size} of {wrist.tool.pockets.size} held, within {wrist.limit}")
+  show(wrist.check_release("a"))
+  wrist.release("a")
+  wrist.pick("b", part)
+  wrist.release_all()
+  show(wrist.totals)
+}
 END
 
 stet run src/main.stet > printed
-echo 500 | diff - printed
+diff - printed <<'END'
+10 g, 300 0 0
+20 g, 300 400 0
+refused at y = 800
+1 of 2 held, within 500
+10 g, 300 0 0
+10 g, 300 0 0
+END
