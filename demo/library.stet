@@ -1,6 +1,6 @@
 // Uses the library directly: fits a tool, and asks about a pick before it makes one.
-import /src/ledger { Ledger, Tool }
-import /src/loads { Entry, Offset }
+import ledger { Ledger, Tool }
+import ledger/loads { Entry, Offset }
 
 fn main() {
   plate = Entry { grams: 600, offset: Offset { x: 0, y: 0, z: 10 } }

@@ -1,8 +1,8 @@
 // Reads the command's files. Each line is a few words, and # starts a comment.
 
+import ledger { Tool }
+import ledger/loads { Entry, Grams, Limit, Millimetres, Offset }
 import ./input_rules as rules
-import ./ledger { Tool }
-import ./loads { Entry, Grams, Limit, Millimetres, Offset }
 
 // The tools are in the file's order, and the first is on the wrist at the start.
 pub data Layout { limit: Limit, tools: Map<Text, Tool> } where tools.size > 0

@@ -1,9 +1,9 @@
 // What the files' lines mean, as README.md gives it. Only the claims in input.stet use this.
 
+import ledger { Tool }
 import maps
+import ledger/loads { Entry }
 import ./input { Layout, Step }
-import ./ledger { Tool }
-import ./loads { Entry }
 
 pub type Words = List<List<u8>>
 

@@ -1,10 +1,10 @@
 // Takes a sequence's steps on a ledger, and describes the load after each.
 
 import big
+import ledger { Ledger, Refusal }
 import unicode
+import ledger/loads { Limit, MassMoment, within }
 import ./input { Layout, Step }
-import ./ledger { Ledger, Refusal }
-import ./loads { Limit, MassMoment, within }
 import ./report_rules { allows, are_followed, is_bare, leads_to, shows }
 
 pub data Report { text: Text, has_refusal: Bool }

@@ -1,8 +1,8 @@
 // What the report's rows have to say. Only the claims in report.stet use this.
 
+import ledger { Ledger, Tool, can_carry }
+import ledger/loads { Limit, Totals }
 import ./input { Layout, Step }
-import ./ledger { Ledger, Tool, can_carry }
-import ./loads { Limit, Totals }
 
 // Whether each of the first `count` steps leads from its ledger to the next, which its row shows.
 pub spec fn are_followed(

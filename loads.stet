@@ -2,6 +2,8 @@
 //
 // Everything is a whole number, so that taking a load away exactly undoes adding it.
 
+pub module
+
 must not panic
 
 import maps

@@ -3,6 +3,9 @@
 // Each `check_` method answers whether a step is allowed, without taking it. It returns the totals
 // that the step would lead to, or fails with the Refusal that the step would fail with.
 
+pub module
+
+must be proved
 must not panic
 
 import maps
