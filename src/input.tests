@@ -109,3 +109,7 @@ test "a comment can't hide a step or a component behind a lone CR" {
 
   expect sequence("release-all # done" + each("\r", "\r\r\n")) == [:release_all]
 }
+
+test "a comment can't hide a step behind Unicode's line separator" {
+  expect sequence("# cell 4\u{2028}pick p 9000 at 500 0 0\n") fails BadLine { number: 1, .. }
+}
