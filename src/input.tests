@@ -113,3 +113,41 @@ test "a comment can't hide a step or a component behind a lone CR" {
 test "a comment can't hide a step behind Unicode's line separator" {
   expect sequence("# cell 4\u{2028}pick p 9000 at 500 0 0\n") fails BadLine { number: 1, .. }
 }
+
+// Each of these ends a line in Unicode, so an editor may show it as a new line.
+const line_ends: List<Text> = [
+  "\n",
+  "\r\n",
+  "\r",
+  "\u{b}",
+  "\u{c}",
+  "\u{85}",
+  "\u{2028}",
+  "\u{2029}",
+]
+
+fn comment(note: Str, line_end: Str) -> Text { "#" + note.replace("\n", "") + line_end }
+
+test "a step after a comment is read or rejected, and never skipped" (note: Text) {
+  steps = sequence(comment(note, each(line_ends)) + "release-all") catch bad {
+    expect bad.number == 1
+    return
+  }
+
+  expect steps == [:release_all]
+}
+
+test "a component after a comment is read or rejected, and never skipped" (note: Text) {
+  text = "limit 5\ntool t " + comment(note, each(line_ends)) + "component c 9 at 9 0 0"
+  layout = parse_layout(text) catch bad {
+    expect bad.number == 2
+    return
+  }
+
+  expect layout.tools["t"].components.has("c")
+}
+
+test "a comment that hides nothing is accepted, however it ends" {
+  ending = comment(" 90° … Öl\u{a0}\t左", each(line_ends)) + each("", " ", "\r")
+  expect sequence("release-all {ending}\nchange t") == [:release_all, :change("t")]
+}

@@ -9,10 +9,15 @@ pub type Words = List<List<u8>>
 
 pub spec fn words_in(line: Str) -> Words { line.cut('#').0.word_list() }
 
-// Whether a comment has a CR, with more than blanks after it.
+// Whether a comment has one of Unicode's line breaks, with more than blanks after it.
 pub spec fn hides_a_line(line: Str) -> Bool {
-  line.cut('#').1 is some(comment) and comment.trim_end().has('\r')
+  line.cut('#').1 is some(comment) and any at, c in comment.char_list() {
+    is_line_break(c) and not comment.char_list()[at..].all(later => later.is_space())
+  }
 }
+
+// The characters other than LF that always end a line, by Unicode's line breaking rules (UAX 14).
+spec fn is_line_break(c: Char) -> Bool { c is '\u{b}'..='\r' | '\u{85}' | '\u{2028}' | '\u{2029}' }
 
 // The lines that have more than blanks and a comment.
 pub spec fn filled(lines: [Str]) -> List<Str> { lines.filter(line => words_in(line).size > 0) }
