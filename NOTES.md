@@ -19,7 +19,7 @@
 - A mass is 0 to 2^32 − 1 g, an offset is −2^31 to 2^31 − 1 mm, and the limit is 0 to 2^63 − 1 g·mm. A fraction is an error, and is never rounded.
 - A tool is judged as a whole, so the order of its components doesn't matter. It has to be within the limit while it's empty.
 - A layout can't repeat a tool's name, or a component's or a pocket's name within one tool. Names are case-sensitive.
-- A line ends with LF or CR LF. A comment that goes on after a lone CR makes a bad line, since it could hide a component or a step.
+- A line ends with LF or CR LF. A comment that goes on after any other line break (a lone CR, a vertical tab, a form feed, U+0085, U+2028 or U+2029) makes a bad line, since it could hide a component or a step.
 - Both files are read in full before any step is taken. The first bad line is reported with its number, and no report is printed.
 - A tool that the layout doesn't have makes a bad line. A pocket that the current tool doesn't have is a refusal.
 - After a refusal the sequence carries on from the unchanged load. So a refused tool change leaves the old tool on, and a refused first tool leaves the flange bare.

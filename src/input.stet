@@ -30,7 +30,7 @@ pub table Problem    | message: Str {
   bad_limit          | "the limit must be a whole number of gram-millimetres, from 0 to 9223372036854775807"
   bad_mass           | "a mass must be a whole number of grams, from 0 to 4294967295"
   bad_offset         | "an offset must be a whole number of millimetres, from -2147483648 to 2147483647"
-  return_in_comment  | "a comment goes on after a carriage return, but a line has to end with LF or CR LF"
+  break_in_comment   | "a comment goes on after a line break, but a line has to end with LF or CR LF"
 }
 
 pub data BadLine { number: Int, problem: Problem }
@@ -105,9 +105,17 @@ fn split_line(line: Str) -> List<Str> fails Problem {
 
   (before_comment, after_mark) = line.cut('#')
 
-  // An editor may show what follows a lone CR as a new line, which the comment would hide.
-  if after_mark is some(comment) and comment.trim_end().has('\r') { fail :return_in_comment }
+  // An editor may show what follows the break as a new line, which the comment would hide.
+  if after_mark is some(comment) and goes_on_after_a_break(comment) { fail :break_in_comment }
   before_comment.words().list()
+}
+
+// Besides LF, the breaks are vertical tab, form feed, CR, next line, and the two separators.
+fn goes_on_after_a_break(comment: Str) -> Bool {
+  chars = comment.char_list()
+  at = chars.find_where(c => c is '\u{b}' | '\u{c}' | '\r' | '\u{85}' | '\u{2028}' | '\u{2029}')
+    else return false
+  not chars[at..].all(c => c.is_space())
 }
 
 fn parse_limit(words: [Str]) -> Limit fails Problem {

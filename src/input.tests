@@ -99,12 +99,12 @@ test "a bad step is reported with its line's number" {
 test "a comment can't hide a step or a component behind a lone CR" {
   expect sequence("# cell 4\rpick p 9000 at 500 0 0\r") fails BadLine {
     number: 1,
-    problem: :return_in_comment,
+    problem: :break_in_comment,
   }
 
   expect parse_layout("limit 5\ntool t # new\rcomponent c 9 at 9 0 0\n") fails BadLine {
     number: 2,
-    problem: :return_in_comment,
+    problem: :break_in_comment,
   }
 
   expect sequence("release-all # done" + each("\r", "\r\r\n")) == [:release_all]
