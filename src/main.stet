@@ -37,12 +37,21 @@ fn report_on(layout_path: Path, sequence_path: Path) -> report.Report fails BadI
   // It reports on what each file holds, and on nothing else.
   claim before input.parse_layout(text) { was_read_from(layout_path, text) }
   claim before input.parse_sequence(text, _) { was_read_from(sequence_path, text) }
+  claim before input.parse_sequence(_, layout) {
+    any input.parse_layout(_) returned parsed { identical(parsed, layout) }
+  }
+
   claim if succeeds {
     any report.run(layout, steps) returned made {
       made == result
         and (any input.parse_layout(_) returned parsed { identical(parsed, layout) })
         and any input.parse_sequence(_, _) returned parsed { parsed == steps }
     }
+  }
+
+  // Two good files always get their report.
+  claim if fails {
+    io.read_text failed _ or input.parse_layout failed _ or input.parse_sequence failed _
   }
 
   layout = parse_file(layout_path, text => input.parse_layout(text))
