@@ -5,7 +5,7 @@ import ledger { Ledger, Refusal }
 import unicode
 import ledger/loads { Limit, MassMoment, within }
 import ./input { Layout, Step }
-import ./report_rules { allows, are_followed, is_bare, leads_to, shows }
+import ./report_rules { allows, are_followed, is_bare, is_long_enough, leads_to, shows }
 
 pub data Report { text: Text, has_refusal: Bool }
 
@@ -92,9 +92,17 @@ fn row(number: Int, step: Step, ledger: Ledger, refusal: Refusal?) -> List<Text>
     "{moment.x}",
     "{moment.y}",
     "{moment.z}",
-    "{length(moment)}",
+    length_cell(moment),
     if refusal is some(reason) { "refused: {explain(reason, ledger.limit)}" } else { "ok" },
   ]
+}
+
+fn length_cell(moment: MassMoment) -> Text {
+  claim is_long_enough(result, moment)
+
+  shown = length(moment)
+  prove parsed_int(decimal(shown.value())) == shown.value()
+  shown.decimal()
 }
 
 fn describe(step: Step) -> Text {

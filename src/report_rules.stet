@@ -1,7 +1,7 @@
 // What the report's rows have to say. Only the claims in report.stet use this.
 
 import ledger { Ledger, Tool, can_carry }
-import ledger/loads { Limit, Totals }
+import ledger/loads { Limit, MassMoment, Totals, within }
 import ./input { Layout, Step }
 
 // Whether each of the first `count` steps leads from its ledger to the next, which its row shows.
@@ -62,7 +62,7 @@ spec fn carries_only(ledger: Ledger, tool: Tool, limit: Limit) -> Bool {
 }
 
 // Whether a row names its step, has these totals, and says whether the step was allowed. It leaves
-// out the moment's length, and the wording of a refusal's reason.
+// out the wording of a refusal's reason, and allows a length that's too long.
 pub spec fn shows(
   cells: [Text],
   number: Int,
@@ -79,7 +79,15 @@ pub spec fn shows(
     and cells[3] == signed_decimal(totals.moment.x)
     and cells[4] == signed_decimal(totals.moment.y)
     and cells[5] == signed_decimal(totals.moment.z)
+    and is_long_enough(cells[6], totals.moment)
     and if is_allowed { cells[7] == "ok" } else { cells[7].starts_with("refused: ") }
+}
+
+// Whether the cell holds a number that's no less than the moment's length.
+pub spec fn is_long_enough(cell: Str, moment: MassMoment) -> Bool {
+  opaque
+
+  parsed_int(cell) is some(shown) and shown >= 0 and within(moment.x, moment.y, moment.z, shown)
 }
 
 spec fn names(cell: Str, step: Step) -> Bool {
