@@ -5,6 +5,8 @@
 - **Is the limit one number, or one for each axis?** It's taken as one, on the length of the moment vector. That's the worst case over every way that the wrist can point, and it's stricter than the same number on each axis.
 - **What does a removal restore, if other steps came after the placement?** Those steps still count. The totals become what they'd be had the part never been placed.
 - **Is there a limit on mass alone?** The spec gives none, so there's none. A heavy load that's balanced about the flange is allowed, whatever the robot's rated payload.
+- **Should a file that was cut short be caught?** It isn't, since neither file has an end mark and the last line needs no line ending. With the demo's layout, `pick left 3000 at 0 0 190` is refused, but cut to `… 19` it's `ok`. An empty sequence exits with 0. A closing `end` line would catch both, but every file would need one.
+- **May a name have a `#` in it?** No: `#` starts a comment even inside a word, so `change twin#2` fits the tool `twin` with no warning. The alternative is that a comment needs a blank before it.
 
 ## Rules that must always hold
 1. The recorded mass is the sum of the entries' masses.
