@@ -43,6 +43,9 @@ pub fn parse_layout(text: Str) -> Layout fails BadLine {
 
   claim if succeeds { rules.has_one_for_each(text.lines(), result.tools) }
   claim if succeeds { rules.count_lines(text.lines(), "limit") == 1 }
+  claim if succeeds {
+    every line in text.lines() { not rules.hides_a_line(line) }
+  }
 
   var limit: Limit? = none, tools = Map<Text, Tool>()
   lines = text.lines()
