@@ -151,3 +151,72 @@ test "a comment that hides nothing is accepted, however it ends" {
   ending = comment(" 90° … Öl\u{a0}\t左", each(line_ends)) + each("", " ", "\r")
   expect sequence("release-all {ending}\nchange t") == [:release_all, :change("t")]
 }
+
+// Names are drawn from few pieces, so that one often begins with another.
+table Piece | text: Str {
+  letter    | "p"
+  mark      | "#"
+  digit     | "1"
+  accent    | "Ö"
+  no_break  | "\u{a0}"
+}
+
+fn name_of(pieces: [Piece]) -> Text { "p" + pieces.map(piece => piece.text).join("") }
+
+const line_tails: List<Text> = ["", " ", " #", " #2", "\t# as p#1", "\r#note", "\u{c}#note"]
+
+test "each name is read in full, with or without a comment" (pieces: List<Piece>, part: Entry) {
+  name = name_of(pieces)
+  tail = each(line_tails)
+  load = "{part.grams} at {part.offset.x} {part.offset.y} {part.offset.z}"
+  layout_lines = ["limit 5", "tool {name}", "component {name} {load}", "pocket {name}", ""]
+  layout = parse_layout(layout_lines.join(tail + "\n"))
+  tool = Tool { components: Map.of_pairs([(name, part)]), pockets: Set.of([name]) }
+  expect layout.tools == Map.of_pairs([(name, tool)])
+
+  step_lines = ["change {name}", "pick {name} {load}", "release {name}", ""]
+  expect parse_sequence(step_lines.join(tail + "\n"), layout)
+    == [:change(name), :pick(name, part), :release(name)]
+}
+
+test "no part of a tool's name stands for it" (start: List<Piece>, next: Piece, rest: List<Piece>) {
+  short = name_of(start)
+  long = name_of(start + [next] + rest)
+  (listed, written) = each((short, long), (long, short))
+  expect parse_sequence("change {written}", parse_layout("limit 5\ntool {listed}")) fails BadLine {
+    number: 1,
+    problem: :unknown_tool,
+  }
+}
+
+test "a name can't begin with #" {
+  expect sequence(each("change #t", "release #1", "pick #1 1 at 0 0 0")) fails BadLine {
+    number: 1,
+    problem: :bad_step,
+  }
+
+  line = each("tool #1", "pocket #1", "component #1 1 at 0 0 0")
+  expect parse_layout("limit 5\ntool t\n{line}") fails BadLine {
+    number: 3,
+    problem: :bad_layout_line,
+  }
+}
+
+test "no number or keyword may have # joined to it" {
+  joined = each("#", "#2", "#note", "# note")
+  step = each("pick@ p 1 at 0 0 0", "pick p 1 at@ 0 0 0", "pick p 1 at 0 0 19@", "release-all@")
+  expect sequence(step.replace("@", joined)) fails BadLine { number: 1, .. }
+  expect parse_layout("limit 5{joined}\ntool t") fails BadLine { number: 1, .. }
+  expect parse_layout("limit 5\ntool t\ncomponent c 1 at 0 0 19{joined}") fails BadLine {
+    number: 3,
+    ..,
+  }
+}
+
+test "the rule about line breaks is for the comment, and not for a name's #" {
+  expect sequence("pick p#1\r0 at 0 0 0\r# note").size == 1
+  expect sequence("release p#1 # note" + each(line_ends[2..]) + "release-all") fails BadLine {
+    number: 1,
+    problem: :break_in_comment,
+  }
+}

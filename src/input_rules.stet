@@ -7,11 +7,32 @@ import ./input { Layout, Step }
 
 pub type Words = List<List<u8>>
 
-pub spec fn words_in(line: Str) -> Words { line.cut('#').0.word_list() }
+// The line's whole words, as its blanks divide them, up to the first that begins with #.
+pub spec fn words_in(line: [u8]) -> Words {
+  words = line.word_list()
+  words[..words.find_where(word => word.starts_with("#")) else words.size]
+}
+
+// Whether a word begins with # at this byte.
+spec fn opens_comment(line: [u8], at: Int) -> Bool {
+  0 <= at < line.size and line[at] == '#' and (at == 0 or line[at - 1].is_space())
+}
+
+// Whether the line's comment starts at this byte. The line's size stands for no comment.
+pub spec fn is_comment_start(line: [u8], start: Int) -> Bool {
+  (start == line.size or opens_comment(line, start))
+    and every at in 0..start { not opens_comment(line, at) }
+}
 
 // Whether a comment has one of Unicode's line breaks, with more than blanks after it.
 pub spec fn hides_a_line(line: Str) -> Bool {
-  line.cut('#').1 is some(comment) and any at, c in comment.char_list() {
+  any start in 0..line.size {
+    is_comment_start(line, start) and has_second_line(line[start..])
+  }
+}
+
+spec fn has_second_line(comment: Str) -> Bool {
+  any at, c in comment.char_list() {
     is_line_break(c) and not comment.char_list()[at..].all(later => later.is_space())
   }
 }

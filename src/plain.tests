@@ -2,11 +2,12 @@
 // cell's two files, and works out what the report should say. It shares no code with the command.
 import big { Integer }
 
-// There are few names, so that steps often meet, and two of them differ only in case.
+// There are few names, so that steps often meet. Some differ only in case, or only after a #.
 pub table Name | word: Str {
   lower        | "left"
   upper        | "Left"
   other        | "Öl-2"
+  numbered     | "left#2"
 }
 
 // A cell's numbers are small multiples of its units, so that steps often land on the limit. In the
@@ -26,13 +27,13 @@ pub type Step = pick(Name, Load) | release(Name) | release_all | change(Name) | 
 pub table Style | between_words: Str | between_lines: Str {
   tidy          | " "                | "\n"
   windows       | "\t"               | "\r\n"
-  commented     | "  "               | "# release-all\n\n  # pocket spare\n "
+  commented     | "  "               | " # release-all\n\n  # pocket spare\n "
 }
 
 // Each tool has the name at its position in `Name.all`.
 pub data Cell {
   limit: Int where 0 <= it <= 9,
-  tools: [Tool; 3],
+  tools: [Tool; 4],
   steps: List<Step>,
   units: Units = :smallest,
   style: Style = :tidy,

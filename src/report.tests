@@ -103,6 +103,7 @@ test "every short sequence agrees with the plain version" {
     plain.Tool { components: [plain.Load { grams: 2, x: 0 }], missing_pocket: :other },
     plain.Tool { components: [plain.Load { grams: 1, x: 0, y: 1 }], missing_pocket: :lower },
     plain.Tool { components: [plain.Load { grams: 3, x: 0, z: 1 }] },
+    plain.Tool { components: [] },
   ]
 
   steps = [each(menu), each(menu), each(menu)]
