@@ -1,4 +1,4 @@
-// Reads the command's files. Each line is a few words, and # starts a comment.
+// Reads the command's files. Each line is a few words. A word that begins with # starts a comment.
 
 import ledger { Tool }
 import ledger/loads { Entry, Grams, Limit, Millimetres, Offset }
@@ -106,11 +106,23 @@ pub fn parse_sequence(text: Str, layout: Layout) -> List<Step> fails BadLine {
 fn split_line(line: Str) -> List<Str> fails Problem {
   claim if rules.hides_a_line(line) { fails } else { succeeds and result == rules.words_in(line) }
 
-  (before_comment, after_mark) = line.cut('#')
+  start = comment_start(line)
+  proof rules.cut_keeps_words_whole(line, start)
 
   // An editor may show what follows the break as a new line, which the comment would hide.
-  if after_mark is some(comment) and goes_on_after_a_break(comment) { fail :break_in_comment }
-  before_comment.words().list()
+  if goes_on_after_a_break(line[start..]) { fail :break_in_comment }
+  line[..start].words().list()
+}
+
+// Returns where the first word that begins with # is, or the line's size if there's none.
+fn comment_start(line: Str) -> Int {
+  claim rules.is_comment_start(line, result)
+
+  for at, byte in line.bytes {
+    if byte == '#' and (at == 0 or line[at - 1].is_space()) { return at }
+  }
+
+  line.size
 }
 
 // Besides LF, the breaks are vertical tab, form feed, CR, next line, and the two separators.

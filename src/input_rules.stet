@@ -24,6 +24,37 @@ pub spec fn is_comment_start(line: [u8], start: Int) -> Bool {
     and every at in 0..start { not opens_comment(line, at) }
 }
 
+// Cutting a line where its comment starts cuts no word short, and drops none from before it.
+pub proof fn cut_keeps_words_whole(line: [u8], start: Int) {
+  require is_comment_start(line, start)
+  decreases line.size
+
+  claim line[..start].word_list() == words_in(line)
+
+  first = line.word_start(0)
+  if first < start {
+    end = line.word_end(first + 1)
+    prove end <= start
+    prove line[..start].word_start(0) == first
+    prove line[..start].word_end(first + 1) == end
+    prove every at in 0..=start - end {
+      opens_comment(line[end..], at) == opens_comment(line, end + at)
+    }
+
+    cut_keeps_words_whole(line[end..], start - end)
+    prove line[..start][end..] == line[end..][..start - end]
+    prove line[..start].word_list() == [line[first..end]] + words_in(line[end..])
+    prove not opens_comment(line, first)
+    prove not line[first..end].starts_with("#")
+    prove line.word_list() == [line[first..end]] + line[end..].word_list()
+    prove words_in(line) == [line[first..end]] + words_in(line[end..])
+  } else {
+    prove first == start
+    prove line[..start].word_start(0) == start
+    prove words_in(line).size == 0
+  }
+}
+
 // Whether a comment has one of Unicode's line breaks, with more than blanks after it.
 pub spec fn hides_a_line(line: Str) -> Bool {
   any start in 0..line.size {
