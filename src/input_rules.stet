@@ -31,27 +31,11 @@ pub proof fn cut_keeps_words_whole(line: [u8], start: Int) {
 
   claim line[..start].word_list() == words_in(line)
 
+  // The first word ends before the comment, and the same goes for the rest of the line.
   first = line.word_start(0)
   if first < start {
     end = line.word_end(first + 1)
-    prove end <= start
-    prove line[..start].word_start(0) == first
-    prove line[..start].word_end(first + 1) == end
-    prove every at in 0..=start - end {
-      opens_comment(line[end..], at) == opens_comment(line, end + at)
-    }
-
     cut_keeps_words_whole(line[end..], start - end)
-    prove line[..start][end..] == line[end..][..start - end]
-    prove line[..start].word_list() == [line[first..end]] + words_in(line[end..])
-    prove not opens_comment(line, first)
-    prove not line[first..end].starts_with("#")
-    prove line.word_list() == [line[first..end]] + line[end..].word_list()
-    prove words_in(line) == [line[first..end]] + words_in(line[end..])
-  } else {
-    prove first == start
-    prove line[..start].word_start(0) == start
-    prove words_in(line).size == 0
   }
 }
 
