@@ -6,18 +6,22 @@ None.
 ## Rules that must always hold
 1. The recorded mass is the sum of the entries' masses.
 2. Each component of the recorded moment is the sum of mass times offset along that axis.
-3. The wrist is never overloaded: the moment stays within its limit, which is one number, on the moment's length. So a release that would overload it is refused too.
-4. A step that's refused changes nothing, and a step that's possible and safe is never refused.
+3. The load never passes any rating that the wrist was given: its payload, its inertia limit, or its moment limit, which is one number, on the moment's length. So a release that would overload it is refused too.
+4. A step that's refused changes nothing, and a possible step that's within every rating is never refused.
 5. Removing a part puts every total back to exactly what it was before that part was placed. If other steps came in between, the totals are as if that part had never been placed.
 6. Nothing that the gripper carries drops out of the ledger until it's released or changed.
 7. The gripper can always be emptied: `release-all` is always allowed.
 8. A step acts only on the tool or the pocket whose whole name was written.
-9. A comment never hides a component or a step.
+9. A comment never hides a rating, a component or a step.
+10. The recorded inertia is the exact sum of the entries' inertias, so removing a part takes away exactly what it added. An entry's inertia is mass × (x² + y²), plus its `own`.
 
 ## Other rules
-- A mass is 0 to 2^32 − 1 g, an offset is −2^31 to 2^31 − 1 mm, and the limit is 0 to 2^63 − 1 g·mm. A fraction is an error, and is never rounded.
-- Mass alone has no limit for now, so a heavy load that's balanced about the flange is allowed.
-- A tool is judged as a whole, so the order of its components doesn't matter. It has to be within the limit while it's empty.
+- A mass is 0 to 2^32 − 1 g, an offset is −2^31 to 2^31 − 1 mm, and the limit, the payload, the inertia limit and an `own` are each 0 to 2^63 − 1. A fraction is an error, and is never rounded.
+- The payload and the inertia limit are optional. One that's left out isn't judged, and zero is a real rating. The load, tool included, may reach a rating but not pass it.
+- `payload` and `inertia` may each come once, in either order, between `limit` and the first `tool`. Anywhere else, or repeated, they make a bad line.
+- A reason about pockets or held parts comes first, and alone. Otherwise a refusal names every rating that would be passed, in the order mass, moment, inertia.
+- The report has an `inertia` column only if inertia is rated, and peak lines only if the payload or inertia is. A peak is the greatest number in its column, at the first row that shows it, so moments that round up to the same number tie. Its percentage is rounded up, and is 0 where the rating is 0.
+- A tool is judged as a whole, so the order of its components doesn't matter. It has to meet every rating while it's empty.
 - A layout can't repeat a tool's name, or a component's or a pocket's name within one tool. Names are case-sensitive.
 - A blank is a space, a tab, a form feed or a CR. Any other character is part of its word, so a `#` after a no-break space doesn't start a comment.
 - A line ends with LF or CR LF. A comment that goes on after any other line break (a lone CR, a vertical tab, a form feed, U+0085, U+2028 or U+2029) makes a bad line, since it could hide a component or a step.
