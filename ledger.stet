@@ -9,7 +9,7 @@ must be proved
 must not panic
 
 import maps
-import ./loads { Entry, Limit, MassMoment, Offset, Totals, within }
+import ./loads { Entry, Limit, MassMoment, Offset, Totals, inertia, within }
 
 // A gripper: its components, such as cups, cameras and plates, and its pockets, each by name.
 pub data Tool { components: Map<Text, Entry> = Map(), pockets: Set<Text> = Set() }
@@ -42,6 +42,7 @@ pub spec fn are_sums(
     and totals.moment.x == moment_x(components) + moment_x(parts)
     and totals.moment.y == moment_y(components) + moment_y(parts)
     and totals.moment.z == moment_z(components) + moment_z(parts)
+    and totals.inertia.value() == inertia(components) + inertia(parts)
 }
 
 // The sums as the spec words them. They're kept apart from the code that they judge.

@@ -1,4 +1,4 @@
-// Masses, their moments about the flange, and the wrist's limit.
+// Masses, their moments and inertias about the flange, and the wrist's ratings.
 //
 // Everything is a whole number, so that taking a load away exactly undoes adding it.
 
@@ -6,6 +6,7 @@ pub module
 
 must not panic
 
+import big
 import maps
 
 // These ranges let any mass times any offset fit in an Int.
@@ -18,14 +19,35 @@ pub type Limit = Int where it >= 0
 // Where a centre of mass is, measured from the flange.
 pub data Offset { x: Millimetres, y: Millimetres, z: Millimetres }
 
-// A tool component or a held part.
-pub data Entry { grams: Grams, offset: Offset }
+// An entry's inertia about a line through its own centre of mass, parallel to z, in g*mm^2.
+pub type OwnInertia = Int where it >= 0
+
+// A tool component or a held part. With no inertia of its own, it counts as a point.
+pub data Entry { grams: Grams, offset: Offset, own: OwnInertia = 0 }
 
 // Mass times offset along each axis, in gram-millimetres.
 pub data MassMoment { x: i128, y: i128, z: i128 }
 
-// The combined load of some entries.
-pub data Totals { grams: i128, moment: MassMoment }
+// The combined load of some entries. The inertia is about the flange's z axis, in g*mm^2. A tool's
+// and its parts' together may not fit in an i128.
+pub data Totals { grams: i128, moment: MassMoment, inertia: big.Integer }
+
+// An entry's inertia as the spec words it. It's kept apart from the code that it judges.
+pub spec fn inertia_of(entry: Entry) -> Int {
+  entry.grams * (entry.offset.x * entry.offset.x + entry.offset.y * entry.offset.y) + entry.own
+}
+
+pub spec fn inertia(entries: Map<Text, Entry>) -> Int {
+  entries.entry_list().sum(named => inertia_of(named.value))
+}
+
+// Returns the entry's inertia about the flange's z axis, in g*mm^2.
+pub fn Entry.inertia(self) -> i128 {
+  claim result == inertia_of(self)
+  claim 0 <= result < 1 << 95
+
+  @grams * (i128(@offset.x) * @offset.x + i128(@offset.y) * @offset.y) + @own
+}
 
 // The limit's rule. A claim's arithmetic is exact, so nothing here can overflow.
 pub spec fn within(x: Int, y: Int, z: Int, limit: Int) -> Bool {
@@ -60,7 +82,23 @@ pub fn Totals.of(entries: Map<Text, Entry>) -> Totals {
       y: maps.sum(entries, entry => entry.grams * entry.offset.y),
       z: maps.sum(entries, entry => entry.grams * entry.offset.z),
     },
+    inertia: big.Integer.from_i128(sum_inertias(entries)),
   }
+}
+
+// One Map's sum fits in an i128, since it has fewer than 2^32 entries.
+fn sum_inertias(entries: Map<Text, Entry>) -> i128 {
+  claim result == inertia(entries)
+
+  var total: i128 = 0
+  for at in 0..entries.size {
+    invariant total == entries.entry_list()[..at].sum(named => inertia_of(named.value))
+    invariant 0 <= total <= at * (1 << 95)
+
+    total += entries.value_at(at).inertia()
+  }
+
+  total
 }
 
 pub fn Totals.plus(self, entry: Entry) -> Totals {
@@ -73,6 +111,7 @@ pub fn Totals.plus(self, entry: Entry) -> Totals {
       y: @moment.y + entry.grams * entry.offset.y,
       z: @moment.z + entry.grams * entry.offset.z,
     },
+    inertia: @inertia.add(big.Integer.from_i128(entry.inertia())),
   }
 }
 
@@ -86,6 +125,7 @@ pub fn Totals.minus(self, entry: Entry) -> Totals {
       y: @moment.y - entry.grams * entry.offset.y,
       z: @moment.z - entry.grams * entry.offset.z,
     },
+    inertia: @inertia.sub(big.Integer.from_i128(entry.inertia())),
   }
 }
 

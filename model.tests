@@ -4,7 +4,15 @@ import ./loads { Entry, Offset }
 
 // The numbers are small, so that steps often land on the limit, or just to one side of it.
 type Small = Int where -3 <= it <= 3
-type Load { grams: Int where 0 <= it <= 3, x: Small, y: Small, z: Small }
+
+type Load {
+  grams: Int where 0 <= it <= 3,
+  x: Small,
+  y: Small,
+  z: Small,
+  own: Int where 0 <= it <= 3,
+}
+
 type Pocket = a | b | c
 type Step = change(List<Load>, has_c: Bool) | pick(Pocket, Load) | release(Pocket) | release_all
 
@@ -20,6 +28,11 @@ fn Model.sums(self) -> (Int, Int, Int, Int) {
   }
 
   (grams, x, y, z)
+}
+
+fn Model.inertia(self) -> Int {
+  loads = @tool + @held.map(held => held.1)
+  loads.sum(load => load.grams * (load.x.pow(2) + load.y.pow(2)) + load.own)
 }
 
 // Returns none if the step is impossible, whatever the limit.
@@ -47,7 +60,7 @@ fn Model.is_safe(self, limit: Int) -> Bool {
 }
 
 fn Load.entry(self) -> Entry {
-  Entry { grams: @grams, offset: Offset { x: @x, y: @y, z: @z } }
+  Entry { grams: @grams, offset: Offset { x: @x, y: @y, z: @z }, own: @own }
 }
 
 fn is_taken(edit ledger: Ledger, step: Step) -> Bool {
@@ -81,5 +94,6 @@ test "the ledger agrees with a plain list" (limit: SmallLimit, steps: List<Step>
     (grams, x, y, z) = model.sums()
     moment = ledger.totals.moment
     expect ledger.totals.grams == grams and moment.x == x and moment.y == y and moment.z == z
+    expect ledger.totals.inertia.to_int() == model.inertia()
   }
 }

@@ -3,7 +3,7 @@
 must be proved
 
 import ./ledger { Ledger, mass, moment_x, moment_y, moment_z }
-import ./loads { Entry, Offset }
+import ./loads { Entry, Offset, inertia, inertia_of }
 
 // The part that was just picked can always be released, and the ledger is then as it was.
 pub fn release_undoes_pick(before: Ledger, pocket: Str, part: Entry) -> Bool {
@@ -56,6 +56,7 @@ proof fn one_more_entry(more: Map<Text, Entry>, fewer: Map<Text, Entry>, name: S
   claim moment_x(more) == moment_x(fewer) + entry.grams * entry.offset.x
   claim moment_y(more) == moment_y(fewer) + entry.grams * entry.offset.y
   claim moment_z(more) == moment_z(fewer) + entry.grams * entry.offset.z
+  claim inertia(more) == inertia(fewer) + inertia_of(entry)
 
   rest = removing(more, name)
   prove rest == fewer
@@ -65,7 +66,7 @@ proof fn one_more_entry(more: Map<Text, Entry>, fewer: Map<Text, Entry>, name: S
 proof fn same_entries_have_the_same_sums(a: Map<Text, Entry>, b: Map<Text, Entry>) {
   require a == b
 
-  claim mass(a) == mass(b)
+  claim mass(a) == mass(b) and inertia(a) == inertia(b)
   claim moment_x(a) == moment_x(b) and moment_y(a) == moment_y(b) and moment_z(a) == moment_z(b)
 
   permutation_of_equal_maps(a, b)

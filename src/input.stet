@@ -1,7 +1,7 @@
 // Reads the command's files. Each line is a few words. A word that begins with # starts a comment.
 
 import ledger { Tool }
-import ledger/loads { Entry, Grams, Limit, Millimetres, Offset }
+import ledger/loads { Entry, Grams, Limit, Millimetres, Offset, OwnInertia }
 import ./input_rules as rules
 
 // The tools are in the file's order, and the first is on the wrist at the start.
@@ -21,15 +21,16 @@ pub spec fn Step.names_known_tools(self, layout: Layout) -> Bool {
 pub table Problem    | message: Str {
   no_limit           | "a layout begins with `limit GRAM_MILLIMETRES`"
   no_tool            | "expected `tool NAME` after the limit"
-  bad_layout_line    | "expected `tool NAME`, `component NAME GRAMS at X Y Z` or `pocket NAME`"
+  bad_layout_line    | "expected `tool NAME`, `component NAME GRAMS at X Y Z [own N]` or `pocket NAME`"
   repeated_tool      | "there's already a tool with that name"
   repeated_component | "this tool already has a component with that name"
   repeated_pocket    | "this tool already has a pocket with that name"
-  bad_step           | "expected `pick POCKET GRAMS at X Y Z`, `release POCKET`, `release-all` or `change TOOL`"
+  bad_step           | "expected `pick POCKET GRAMS at X Y Z [own N]`, `release POCKET`, `release-all` or `change TOOL`"
   unknown_tool       | "the layout has no tool with that name"
   bad_limit          | "the limit must be a whole number of gram-millimetres, from 0 to 9223372036854775807"
   bad_mass           | "a mass must be a whole number of grams, from 0 to 4294967295"
   bad_offset         | "an offset must be a whole number of millimetres, from -2147483648 to 2147483647"
+  bad_own            | "`own` must be a whole number of g*mm^2, from 0 to 9223372036854775807"
   break_in_comment   | "a comment goes on after a line break, but a line has to end with LF or CR LF"
 }
 
@@ -163,9 +164,9 @@ fn add_to_layout(edit tools: Map<Text, Tool>, words: [Str]) fails Problem {
   if tools.is_empty() { fail :no_tool }
   edit tool = tools.value_at(tools.size - 1)
   match words {
-    ["component", name, grams, "at", x, y, z] => {
+    ["component", name, ..] if is_entry(words[2..]) => {
       if tool.components.has(name) { fail :repeated_component }
-      tool.components[name] = parse_entry(grams, x, y, z)
+      tool.components[name] = parse_entry(words[2..])
     }
     ["pocket", name] => if not tool.pockets.add(name) { fail :repeated_pocket }
     else => fail :bad_layout_line
@@ -179,7 +180,7 @@ fn parse_step(words: [Str], layout: Layout) -> Step fails Problem {
   }
 
   match words {
-    ["pick", pocket, grams, "at", x, y, z] => :pick(pocket, parse_entry(grams, x, y, z))
+    ["pick", pocket, ..] if is_entry(words[2..]) => :pick(pocket, parse_entry(words[2..]))
     ["release", pocket] => :release(pocket)
     ["release-all"] => :release_all
     ["change", tool] => if layout.tools.has(tool) { :change(tool) } else { fail :unknown_tool }
@@ -187,10 +188,20 @@ fn parse_step(words: [Str], layout: Layout) -> Step fails Problem {
   }
 }
 
-fn parse_entry(grams: Str, x: Str, y: Str, z: Str) -> Entry fails Problem {
+// Whether the words have the form `GRAMS at X Y Z`, with or without `own N`.
+fn is_entry(words: [Str]) -> Bool { words is [_, "at", _, _, _] | [_, "at", _, _, _, "own", _] }
+
+fn parse_entry(words: [Str]) -> Entry fails Problem {
+  proved require is_entry(words)
+
   Entry {
-    grams: parse_grams(grams),
-    offset: Offset { x: parse_millimetres(x), y: parse_millimetres(y), z: parse_millimetres(z) },
+    grams: parse_grams(words[0]),
+    offset: Offset {
+      x: parse_millimetres(words[2]),
+      y: parse_millimetres(words[3]),
+      z: parse_millimetres(words[4]),
+    },
+    own: if words.size == 7 { parse_own(words[6]) } else { 0 },
   }
 }
 
@@ -202,4 +213,9 @@ fn parse_grams(word: Str) -> Grams fails Problem {
 fn parse_millimetres(word: Str) -> Millimetres fails Problem {
   number = word.to_int() else fail :bad_offset
   Millimetres.of(number) else fail :bad_offset
+}
+
+fn parse_own(word: Str) -> OwnInertia fails Problem {
+  number = word.to_int() else fail :bad_own
+  OwnInertia.of(number) else fail :bad_own
 }

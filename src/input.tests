@@ -6,7 +6,7 @@ test "a layout reads back, with comments, blank lines and CR LF" (limit: Limit, 
       "limit {limit}  # from the data sheet",
       "",
       "tool single",
-      "\tcomponent cup {cup.grams} at {offset.x} {offset.y} {offset.z}",
+      "\tcomponent cup {cup.grams} at {offset.x} {offset.y} {offset.z} own {cup.own}",
       "\tpocket middle",
       "tool bare",
     ].join("\r\n")
@@ -77,7 +77,7 @@ test "a layout may have the ends of each range, and a byte-order mark" {
 fn sequence(text: Str) -> List<Step> { parse_sequence(text, parse_layout("limit 5\ntool t")) }
 
 test "each kind of step reads back" (part: Entry) {
-  pick = "pick p {part.grams} at {part.offset.x} {part.offset.y} {part.offset.z}"
+  pick = "pick p {part.grams} at {part.offset.x} {part.offset.y} {part.offset.z} own {part.own}"
   expect sequence("{pick}\nrelease p  # done\n\nrelease-all\nchange t\n")
     == [:pick("p", part), :release("p"), :release_all, :change("t")]
 }
@@ -168,7 +168,7 @@ const line_tails: List<Text> = ["", " ", " #", " #2", "\t# as p#1", "\r#note", "
 test "each name is read in full, with or without a comment" (pieces: List<Piece>, part: Entry) {
   name = name_of(pieces)
   tail = each(line_tails)
-  load = "{part.grams} at {part.offset.x} {part.offset.y} {part.offset.z}"
+  load = "{part.grams} at {part.offset.x} {part.offset.y} {part.offset.z} own {part.own}"
   layout_lines = ["limit 5", "tool {name}", "component {name} {load}", "pocket {name}", ""]
   layout = parse_layout(layout_lines.join(tail + "\n"))
   tool = Tool { components: Map.of_pairs([(name, part)]), pockets: Set.of([name]) }
@@ -218,5 +218,38 @@ test "the rule about line breaks is for the comment, and not for a name's #" {
   expect sequence("release p#1 # note" + each(line_ends[2..]) + "release-all") fails BadLine {
     number: 1,
     problem: :break_in_comment,
+  }
+}
+
+test "`own` is 0 if it's left out, and may be a name" {
+  (ending, own) =
+    each(("", 0), (" # own 7", 0), (" own 0", 0), (" own 9223372036854775807", Int.max_value()))
+  entry = Entry { grams: 1, offset: Offset { x: 2, y: 3, z: 4 }, own }
+  layout = parse_layout("limit 5\ntool t\ncomponent own 1 at 2 3 4{ending}")
+  expect layout.tools["t"].components["own"] == entry
+  expect sequence("pick own 1 at 2 3 4{ending}") == [:pick("own", entry)]
+}
+
+const bad_numbers: List<Text> = ["-1", "1.5", "1e3", "5kg", "5#note", "9223372036854775808"]
+
+test "`own` takes a whole number that's in range" {
+  entry = "1 at 0 0 0 own " + each(bad_numbers)
+  expect sequence("pick p {entry}") fails BadLine { number: 1, problem: :bad_own }
+  expect parse_layout("limit 5\ntool t\ncomponent c {entry}") fails BadLine {
+    number: 3,
+    problem: :bad_own,
+  }
+}
+
+test "`own N` comes once, and only at the end of an entry" {
+  entry = "1 at 0 0 " + each("0 own", "0 5", "0 Own 5", "0 own 5 5", "0 own 5 own 5", "own 5 0")
+  expect sequence(each("pick p {entry}", "release p own 5")) fails BadLine {
+    number: 1,
+    problem: :bad_step,
+  }
+
+  expect parse_layout("limit 5\ntool t\ncomponent c {entry}") fails BadLine {
+    number: 3,
+    problem: :bad_layout_line,
   }
 }

@@ -58,9 +58,10 @@ spec fn is_line_break(c: Char) -> Bool { c is '\u{b}'..='\r' | '\u{85}' | '\u{20
 // The lines that have more than blanks and a comment.
 pub spec fn filled(lines: [Str]) -> List<Str> { lines.filter(line => words_in(line).size > 0) }
 
-// Whether these words are `GRAMS at X Y Z`.
+// Whether these words are `GRAMS at X Y Z`, and then `own N` unless that's 0 and is left out.
 pub spec fn spells_entry(words: Words, entry: Entry) -> Bool {
-  words.size == 5
+  has_own = words.size == 7 and words[5] == "own" and parsed_int(words[6]) == entry.own
+  (has_own or (words.size == 5 and entry.own == 0))
     and parsed_int(words[0]) == entry.grams
     and words[1] == "at"
     and parsed_int(words[2]) == entry.offset.x
@@ -72,7 +73,7 @@ pub spec fn spells_step(words: Words, step: Step, layout: Layout) -> Bool {
   opaque
 
   match step {
-    :pick(pocket, part) => words.size == 7
+    :pick(pocket, part) => words.size >= 2
       and words[0] == "pick"
       and words[1] == pocket
       and spells_entry(words[2..], part)
