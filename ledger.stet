@@ -8,14 +8,22 @@ pub module
 must be proved
 must not panic
 
+import big
 import maps
-import ./loads { Entry, Limit, MassMoment, Offset, Totals, inertia, within }
+import ./loads {
+  Entry, Limit, MassMoment, Offset, Ratings, Totals, inertia, inertia_of, meets, within,
+}
 
 // A gripper: its components, such as cups, cameras and plates, and its pockets, each by name.
 pub data Tool { components: Map<Text, Entry> = Map(), pockets: Set<Text> = Set() }
 
+// The figure that a step would have caused for each rating that it would pass, and none for the
+// rest.
+pub data Overload { grams: i128?, moment: MassMoment?, inertia: big.Integer? }
+
 pub type Refusal =
-  | over_limit(MassMoment)  // This holds the moment that the step would have caused.
+  | over_limit(MassMoment)  // Only the moment would be too much, and this is what it would be.
+  | over_ratings(Overload)  // The mass or the inertia would be, and perhaps the moment too.
   | no_such_pocket
   | pocket_full
   | pocket_empty
@@ -23,13 +31,15 @@ pub type Refusal =
 
 pub type Ledger {
   pub readonly limit: Limit,
+  pub readonly ratings: Ratings,
   pub readonly tool: Tool,
   pub readonly parts: Map<Text, Entry>,  // Each held part, by the name of its pocket.
   pub readonly totals: Totals,
 }
   claim are_sums(@totals, @tool.components, @parts)
   claim within(@totals.moment.x, @totals.moment.y, @totals.moment.z, @limit)
-  claim can_carry(@tool, @limit)
+  claim meets(@totals.grams, @ratings.payload) and meets(@totals.inertia.value(), @ratings.inertia)
+  claim can_carry(@tool, @limit, @ratings)
   claim every pocket, _ in @parts { @tool.pockets.has(pocket) }
 
 // Whether these totals are the sums over a tool's components and its held parts.
@@ -61,11 +71,13 @@ pub spec fn moment_z(entries: Map<Text, Entry>) -> Int {
 }
 
 // Whether the wrist can carry this tool when it's empty.
-pub spec fn can_carry(tool: Tool, limit: Limit) -> Bool {
+pub spec fn can_carry(tool: Tool, limit: Limit, ratings: Ratings) -> Bool {
   within(moment_x(tool.components), moment_y(tool.components), moment_z(tool.components), limit)
+    and meets(mass(tool.components), ratings.payload)
+    and meets(inertia(tool.components), ratings.inertia)
 }
 
-// Whether the wrist could carry what it does now, with `grams` more at `offset`.
+// Whether the moment would be within the limit with `grams` more at `offset`.
 pub spec fn Ledger.has_room_for(self, grams: Int, offset: Offset) -> Bool {
   within(
     @totals.moment.x + grams * offset.x,
@@ -76,9 +88,14 @@ pub spec fn Ledger.has_room_for(self, grams: Int, offset: Offset) -> Bool {
 }
 
 pub spec fn Ledger.can_pick(self, pocket: Str, part: Entry) -> Bool {
-  @tool.pockets.has(pocket) and not @parts.has(pocket) and @has_room_for(part.grams, part.offset)
+  @tool.pockets.has(pocket)
+    and not @parts.has(pocket)
+    and @has_room_for(part.grams, part.offset)
+    and meets(@totals.grams + part.grams, @ratings.payload)
+    and meets(@totals.inertia.value() + inertia_of(part), @ratings.inertia)
 }
 
+// A release never adds mass or inertia, so only the moment can stand in its way.
 pub spec fn Ledger.can_release(self, pocket: Str) -> Bool {
   @parts.get(pocket) is some(part) and @has_room_for(-part.grams, part.offset)
 }
@@ -90,19 +107,54 @@ pub spec fn Ledger.would_bear(self, moment: MassMoment, grams: Int, offset: Offs
     and moment.z == @totals.moment.z + grams * offset.z
 }
 
-// Whether this is the reason to give, if the step is refused. The limit is the last to be judged.
+// A load that a step would lead to, in exact numbers.
+pub spec data Figures { grams: Int, x: Int, y: Int, z: Int, inertia: Int }
+
+pub spec fn Figures.has_moment(self, moment: MassMoment) -> Bool {
+  moment.x == @x and moment.y == @y and moment.z == @z
+}
+
+// Whether the refusal has the figure for each rating that this load would pass, and no other.
+pub spec fn Ledger.blames(self, refusal: Refusal, load: Figures) -> Bool {
+  is_mass_met = meets(load.grams, @ratings.payload)
+  is_moment_met = within(load.x, load.y, load.z, @limit)
+  is_inertia_met = meets(load.inertia, @ratings.inertia)
+  if is_mass_met and is_inertia_met {
+    return refusal is :over_limit(moment) and load.has_moment(moment)
+  }
+
+  refusal is :over_ratings(over)
+    and (over.grams is none) == is_mass_met
+    and (over.moment is none) == is_moment_met
+    and (over.inertia is none) == is_inertia_met
+    and (is_mass_met or over.grams == load.grams)
+    and (is_moment_met or (over.moment is some(moment) and load.has_moment(moment)))
+    and (is_inertia_met or (over.inertia is some(figure) and figure.value() == load.inertia))
+}
+
+// Whether this is the reason to give, if the step is refused. The ratings are the last to be
+// judged.
 pub spec fn Ledger.explains_tool_change(self, refusal: Refusal, tool: Tool) -> Bool {
   if not @parts.is_empty() { return refusal is :holding_parts }
-  refusal is :over_limit(moment)
-    and moment.x == moment_x(tool.components)
-    and moment.y == moment_y(tool.components)
-    and moment.z == moment_z(tool.components)
+  @blames(refusal, Figures {
+    grams: mass(tool.components),
+    x: moment_x(tool.components),
+    y: moment_y(tool.components),
+    z: moment_z(tool.components),
+    inertia: inertia(tool.components),
+  })
 }
 
 pub spec fn Ledger.explains_pick(self, refusal: Refusal, pocket: Str, part: Entry) -> Bool {
   if not @tool.pockets.has(pocket) { return refusal is :no_such_pocket }
   if @parts.has(pocket) { return refusal is :pocket_full }
-  refusal is :over_limit(moment) and @would_bear(moment, part.grams, part.offset)
+  @blames(refusal, Figures {
+    grams: @totals.grams + part.grams,
+    x: @totals.moment.x + part.grams * part.offset.x,
+    y: @totals.moment.y + part.grams * part.offset.y,
+    z: @totals.moment.z + part.grams * part.offset.z,
+    inertia: @totals.inertia.value() + inertia_of(part),
+  })
 }
 
 pub spec fn Ledger.explains_release(self, refusal: Refusal, pocket: Str) -> Bool {
@@ -111,37 +163,41 @@ pub spec fn Ledger.explains_release(self, refusal: Refusal, pocket: Str) -> Bool
   refusal is :over_limit(moment) and @would_bear(moment, -part.grams, part.offset)
 }
 
+pub spec fn Ledger.is_rated_like(self, other: Ledger) -> Bool {
+  @limit == other.limit and @ratings == other.ratings
+}
+
 // Whether everything but one pocket's part and the totals is as it was `before`.
 pub spec fn Ledger.differs_only_at(self, pocket: Str, before: Ledger) -> Bool {
-  @limit == before.limit and identical(@tool, before.tool) and every other: Text {
+  @is_rated_like(before) and identical(@tool, before.tool) and every other: Text {
     other == pocket or @parts.get(other) == before.parts.get(other)
   }
 }
 
-// Starts with a bare flange.
-pub fn Ledger.new(limit: Limit) -> Ledger {
-  claim result.limit == limit and result.parts.is_empty()
+// Starts with a bare flange. `limit` is on the moment's length, in gram-millimetres.
+pub fn Ledger.new(limit: Limit, ratings: Ratings = Ratings {}) -> Ledger {
+  claim result.limit == limit and result.ratings == ratings and result.parts.is_empty()
   claim result.tool.components.is_empty() and result.tool.pockets.is_empty()
 
-  Ledger { limit, tool: Tool {}, parts: Map(), totals: Totals.of(Map()) }
+  Ledger { limit, ratings, tool: Tool {}, parts: Map(), totals: Totals.of(Map()) }
 }
 
 pub fn Ledger.check_tool_change(self, tool: Tool) -> Totals fails Refusal {
-  claim succeeds == (@parts.is_empty() and can_carry(tool, @limit))
+  claim succeeds == (@parts.is_empty() and can_carry(tool, @limit, @ratings))
   claim if fails refusal { @explains_tool_change(refusal, tool) }
   claim if succeeds { are_sums(result, tool.components, @parts) }
 
   if not @parts.is_empty() { fail :holding_parts }
-  @unless_over_limit(Totals.of(tool.components))
+  @unless_overloaded(Totals.of(tool.components))
 }
 
 // Replaces the whole tool. It's judged as one, so a counterweight may come after what it balances.
 pub fn Ledger.change_tool(edit self, tool: Tool) fails Refusal {
-  claim succeeds == ((old @parts).is_empty() and can_carry(tool, old @limit))
+  claim succeeds == ((old @parts).is_empty() and can_carry(tool, old @limit, old @ratings))
   claim if fails refusal { @explains_tool_change(refusal, tool) }
   claim if fails { identical(self, old self) }
   claim if succeeds {
-    identical(@tool, tool) and @parts.is_empty() and @limit == old @limit
+    identical(@tool, tool) and @parts.is_empty() and @is_rated_like(old self)
   }
 
   @totals = @check_tool_change(tool)
@@ -154,7 +210,7 @@ pub fn Ledger.check_pick(self, pocket: Str, part: Entry) -> Totals fails Refusal
 
   if not @tool.pockets.has(pocket) { fail :no_such_pocket }
   if @parts.has(pocket) { fail :pocket_full }
-  @unless_over_limit(@totals.plus(part))
+  @unless_overloaded(@totals.plus(part))
 }
 
 // Puts a part in an empty pocket.
@@ -178,7 +234,7 @@ pub fn Ledger.check_release(self, pocket: Str) -> Totals fails Refusal {
 
   if not @tool.pockets.has(pocket) { fail :no_such_pocket }
   part = @parts.get(pocket) else fail :pocket_empty
-  @unless_over_limit(@totals.minus(part))
+  @unless_overloaded(@totals.minus(part))
 }
 
 // Lets go of a pocket's part. That's refused if the rest would be past the limit without it.
@@ -198,13 +254,26 @@ pub fn Ledger.release(edit self, pocket: Str) fails Refusal {
 
 // Lets go of every part at once. It's never refused, even if no part could be released by itself.
 pub fn Ledger.release_all(edit self) {
-  claim @parts.is_empty() and identical(@tool, old @tool) and @limit == old @limit
+  claim @parts.is_empty() and identical(@tool, old @tool) and @is_rated_like(old self)
 
   @totals = Totals.of(@tool.components)
   @parts.clear()
 }
 
-fn Ledger.unless_over_limit(self, totals: Totals) -> Totals fails Refusal {
-  if not totals.moment.is_within(@limit) { fail :over_limit(totals.moment) }
+fn Ledger.unless_overloaded(self, take totals: Totals) -> Totals fails Refusal {
+  is_mass_over = @ratings.payload is some(payload) and totals.grams > payload
+  is_moment_over = not totals.moment.is_within(@limit)
+  is_inertia_over =
+    @ratings.inertia is some(most) and totals.inertia.compare(big.Integer.from_int(most)) > 0
+
+  if is_mass_over or is_inertia_over {
+    fail :over_ratings(Overload {
+      grams: if is_mass_over { totals.grams } else { none },
+      moment: if is_moment_over { totals.moment } else { none },
+      inertia: if is_inertia_over { totals.inertia } else { none },
+    })
+  }
+
+  if is_moment_over { fail :over_limit(totals.moment) }
   totals
 }

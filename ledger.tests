@@ -38,8 +38,8 @@ test "a tool is judged with its counterweight" {
 }
 
 // Its tool weighs 100 g and is balanced, and it has the pockets a, b and c.
-fn gripper(limit: Limit) -> Ledger {
-  var ledger = Ledger.new(limit)
+fn gripper(limit: Limit, ratings: Ratings = Ratings {}) -> Ledger {
+  var ledger = Ledger.new(limit, ratings)
   ledger.change_tool(tool_of([at(100, 0)]))
   ledger
 }
@@ -90,4 +90,56 @@ test "parts that balance each other can only be released together" {
 
   ledger.release_all()
   expect ledger == gripper(10)
+}
+
+fn over(grams: i128? = none, moment: MassMoment? = none, inertia: Int? = none) -> Refusal {
+  :over_ratings(Overload { grams, moment, inertia: inertia.map(n => big.Integer.from_int(n)) })
+}
+
+// Returns why a pick is refused, having seen that asking says the same, and that nothing changes.
+fn refusal_of(before: Ledger, part: Entry) -> Refusal? {
+  var ledger = copy before
+  ledger.pick("b", part) catch refusal {
+    expect before.check_pick("b", part) fails refusal
+    expect ledger == before
+    return refusal
+  }
+
+  expect before.check_pick("b", part) == ledger.totals
+  none
+}
+
+test "the mass, tool included, may reach the payload but not pass it" {
+  ledger = gripper(500, Ratings { payload: 150 })
+  expect refusal_of(ledger, at(50, 0)) is none
+  expect refusal_of(ledger, at(51, 0)) == over(grams: 151)
+}
+
+test "parts that balance may reach the inertia limit but not pass it" {
+  var ledger = gripper(500, Ratings { inertia: 2000 })
+  ledger.pick("a", at(10, -10))
+  expect refusal_of(ledger, at(10, 10)) is none
+  expect refusal_of(ledger, Entry { ..at(10, 10), own: 1 }) == over(inertia: 2001)
+}
+
+test "a refusal has each rating that would be passed, and no other" {
+  ledger = gripper(500, Ratings { payload: 150, inertia: 2000 })
+  moment = MassMoment { x: 600, y: 0, z: 0 }
+  expect refusal_of(ledger, at(60, 10)) == over(grams: 160, moment: moment, inertia: 6000)
+  expect refusal_of(ledger, at(200, 3)) == over(grams: 300, moment: moment)
+  expect refusal_of(ledger, at(30, 20)) == over(moment: moment, inertia: 12_000)
+  expect refusal_of(ledger, at(60, 6)) == over(grams: 160, inertia: 2160)
+  expect refusal_of(ledger, at(1, 0, 0, 600)) == :over_limit(MassMoment { x: 0, y: 0, z: 600 })
+}
+
+test "zero is a real rating, and an empty tool has to meet it" {
+  tool = tool_of([at(1, 1), at(1, -1)])
+  expect Ledger.new(0).check_tool_change(tool) == totals(2, 0, inertia: 2)
+
+  (ratings, refusal) =
+    each((Ratings { payload: 0 }, over(grams: 2)), (Ratings { inertia: 0 }, over(inertia: 2)))
+  var ledger = Ledger.new(0, ratings)
+  expect ledger.check_tool_change(tool) fails refusal
+  expect ledger.change_tool(tool) fails refusal
+  expect ledger == Ledger.new(0, ratings)
 }

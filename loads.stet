@@ -13,8 +13,14 @@ import maps
 pub type Grams = Int where 0 <= it < 1 << 32
 pub type Millimetres = Int where -(1 << 31) <= it < 1 << 31
 
-// The greatest length that the moment may have, in gram-millimetres.
+// The most that the wrist may bear of something: the moment's length, the mass or the inertia.
 pub type Limit = Int where it >= 0
+
+// The ratings that a wrist may have besides its moment's limit. One that's none isn't judged.
+pub data Ratings {
+  payload: Limit? = none,  // In grams, tool included.
+  inertia: Limit? = none,  // About the flange's z axis, in g*mm^2.
+}
 
 // Where a centre of mass is, measured from the flange.
 pub data Offset { x: Millimetres, y: Millimetres, z: Millimetres }
@@ -52,6 +58,11 @@ pub fn Entry.inertia(self) -> i128 {
 // The limit's rule. A claim's arithmetic is exact, so nothing here can overflow.
 pub spec fn within(x: Int, y: Int, z: Int, limit: Int) -> Bool {
   x * x + y * y + z * z <= limit * limit
+}
+
+// The rule for the payload, and for the inertia's limit.
+pub spec fn meets(figure: Int, rating: Limit?) -> Bool {
+  if rating is some(most) { figure <= most } else { true }
 }
 
 // A moment that's within the limit is within it along each axis.

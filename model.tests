@@ -1,6 +1,6 @@
 // Compares the ledger with a plain list of entries, which is added up afresh after every step.
 import ./ledger { Ledger, Tool }
-import ./loads { Entry, Offset }
+import ./loads { Entry, Offset, Ratings }
 
 // The numbers are small, so that steps often land on the limit, or just to one side of it.
 type Small = Int where -3 <= it <= 3
@@ -35,7 +35,7 @@ fn Model.inertia(self) -> Int {
   loads.sum(load => load.grams * (load.x.pow(2) + load.y.pow(2)) + load.own)
 }
 
-// Returns none if the step is impossible, whatever the limit.
+// Returns none if the step is impossible, whatever the ratings.
 fn Model.after(self, step: Step) -> Model? {
   match step {
     :change(tool, has_c) => {
@@ -54,8 +54,10 @@ fn Model.after(self, step: Step) -> Model? {
   }
 }
 
-fn Model.is_safe(self, limit: Int) -> Bool {
-  (_, x, y, z) = @sums()
+fn Model.is_safe(self, limit: Int, ratings: Ratings) -> Bool {
+  (grams, x, y, z) = @sums()
+  if ratings.payload is some(payload) and grams > payload { return false }
+  if ratings.inertia is some(most) and @inertia() > most { return false }
   F64(x * x + y * y + z * z).sqrt() <= F64(limit)
 }
 
@@ -80,11 +82,18 @@ fn is_taken(edit ledger: Ledger, step: Step) -> Bool {
 }
 
 type SmallLimit = Int where 0 <= it <= 15
+type SmallInertia = Int where 0 <= it <= 60
 
-test "the ledger agrees with a plain list" (limit: SmallLimit, steps: List<Step>) {
-  var ledger = Ledger.new(limit), model = Model {}
+test "the ledger agrees with a plain list" (
+  limit: SmallLimit,
+  payload: SmallLimit?,
+  inertia: SmallInertia?,
+  steps: List<Step>,
+) {
+  ratings = each(Ratings {}, Ratings { payload, inertia })
+  var ledger = Ledger.new(limit, ratings), model = Model {}
   for step in [Step.change([], has_c: true)] + steps {
-    if model.after(step) is some(next) and next.is_safe(limit) {
+    if model.after(step) is some(next) and next.is_safe(limit, ratings) {
       expect is_taken(edit ledger, step)
       model = next
     } else {

@@ -88,6 +88,22 @@ pub proof fn totals_depend_only_on_entries(a: Ledger, b: Ledger) {
   permutation_of_equal_maps(a.parts, b.parts)
 }
 
+// The harms that the payload and the inertia limit are there to prevent. No counterweight makes up
+// for a part that's too heavy, or too far out, for the wrist to carry by itself.
+pub proof fn no_part_is_too_much_alone(ledger: Ledger, pocket: Str) {
+  require ledger.parts.has(pocket)
+
+  spec part = ledger.parts[pocket]
+  spec squared_reach = squared_length(part.offset.x, part.offset.y, 0)
+  claim if ledger.ratings.payload is some(payload) {
+    mass(ledger.tool.components) + part.grams <= payload
+  }
+
+  claim if ledger.ratings.inertia is some(most) {
+    inertia(ledger.tool.components) + part.grams * squared_reach + part.own <= most
+  }
+}
+
 // The harm that the limit is there to prevent. Whichever way the wrist points, the torque of the
 // entries' weight is at most the limit times the strength of gravity. That torque is the cross
 // product of their moment with gravity, which is given here along the flange's axes, in any unit.

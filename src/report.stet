@@ -1,7 +1,7 @@
 // Takes a sequence's steps on a ledger, and describes the load after each.
 
 import big
-import ledger { Ledger, Refusal }
+import ledger { Ledger, Overload, Refusal }
 import unicode
 import ledger/loads { Limit, MassMoment, within }
 import ./input { Layout, Step }
@@ -93,7 +93,7 @@ fn row(number: Int, step: Step, ledger: Ledger, refusal: Refusal?) -> List<Text>
     "{moment.y}",
     "{moment.z}",
     length_cell(moment),
-    if refusal is some(reason) { "refused: {explain(reason, ledger.limit)}" } else { "ok" },
+    if refusal is some(reason) { "refused: {explain(reason, ledger)}" } else { "ok" },
   ]
 }
 
@@ -114,14 +114,36 @@ fn describe(step: Step) -> Text {
   }
 }
 
-fn explain(refusal: Refusal, limit: Limit) -> Text {
+fn explain(refusal: Refusal, ledger: Ledger) -> Text {
   match refusal {
-    :over_limit(moment) => "the moment would be {length(moment)}, which is over {limit}"
+    :over_limit(moment) => excess("moment", length(moment), ledger.limit)
+    :over_ratings(overload) => excesses(overload, ledger).join("; ")
     :no_such_pocket => "this tool has no such pocket"
     :pocket_full => "that pocket already holds a part"
     :pocket_empty => "that pocket is empty"
     :holding_parts => "the tool still holds parts"
   }
+}
+
+fn excesses(overload: Overload, ledger: Ledger) -> List<Text> {
+  var reasons = List<Text>()
+  if overload.grams is some(grams) and ledger.ratings.payload is some(payload) {
+    reasons.push(excess("mass", grams, payload))
+  }
+
+  if overload.moment is some(moment) {
+    reasons.push(excess("moment", length(moment), ledger.limit))
+  }
+
+  if overload.inertia is some(inertia) and ledger.ratings.inertia is some(most) {
+    reasons.push(excess("inertia", inertia, most))
+  }
+
+  reasons
+}
+
+fn excess<T: Shown>(quantity: Str, figure: T, rating: Limit) -> Text {
+  "the {quantity} would be {figure}, which is over {rating}"
 }
 
 // This rounds up, so that a moment that's past the limit is never shown as equal to it.

@@ -38,7 +38,7 @@ pub spec fn allows(before: Ledger, step: Step, layout: Layout) -> Bool {
     :release_all => true
     :change(name) => {
       tool = layout.tools.get(name) else return false
-      before.parts.is_empty() and can_carry(tool, before.limit)
+      before.parts.is_empty() and can_carry(tool, before.limit, before.ratings)
     }
   }
 }
@@ -51,14 +51,13 @@ pub spec fn leads_to(before: Ledger, step: Step, layout: Layout, after: Ledger) 
   match step {
     :pick(pocket, part) => after.parts.get(pocket) == part and after.differs_only_at(pocket, before)
     :release(pocket) => not after.parts.has(pocket) and after.differs_only_at(pocket, before)
-    :release_all => carries_only(after, before.tool, before.limit)
-    :change(name) =>
-      layout.tools.get(name) is some(tool) and carries_only(after, tool, before.limit)
+    :release_all => carries_only(after, before.tool, before)
+    :change(name) => layout.tools.get(name) is some(tool) and carries_only(after, tool, before)
   }
 }
 
-spec fn carries_only(ledger: Ledger, tool: Tool, limit: Limit) -> Bool {
-  ledger.parts.is_empty() and identical(ledger.tool, tool) and ledger.limit == limit
+spec fn carries_only(ledger: Ledger, tool: Tool, before: Ledger) -> Bool {
+  ledger.parts.is_empty() and identical(ledger.tool, tool) and ledger.is_rated_like(before)
 }
 
 // Whether a row names its step, has these totals, and says whether the step was allowed. It leaves
