@@ -1,11 +1,12 @@
 // Reads the command's files. Each line is a few words. A word that begins with # starts a comment.
 
 import ledger { Tool }
-import ledger/loads { Entry, Grams, Limit, Millimetres, Offset, OwnInertia }
+import ledger/loads { Entry, Grams, Limit, Millimetres, Offset, OwnInertia, Ratings }
 import ./input_rules as rules
 
 // The tools are in the file's order, and the first is on the wrist at the start.
-pub data Layout { limit: Limit, tools: Map<Text, Tool> } where tools.size > 0
+pub data Layout { limit: Limit, ratings: Ratings = Ratings {}, tools: Map<Text, Tool> }
+  where tools.size > 0
 
 pub type Step =
   | pick(pocket: Text, part: Entry)
@@ -20,14 +21,18 @@ pub spec fn Step.names_known_tools(self, layout: Layout) -> Bool {
 
 pub table Problem    | message: Str {
   no_limit           | "a layout begins with `limit GRAM_MILLIMETRES`"
-  no_tool            | "expected `tool NAME` after the limit"
+  no_tool            | "expected `tool NAME` after the limit and any `payload N` or `inertia N`"
   bad_layout_line    | "expected `tool NAME`, `component NAME GRAMS at X Y Z [own N]` or `pocket NAME`"
+  late_rating        | "`payload` and `inertia` go between the limit and the first tool"
+  repeated_rating    | "the layout already has that rating"
   repeated_tool      | "there's already a tool with that name"
   repeated_component | "this tool already has a component with that name"
   repeated_pocket    | "this tool already has a pocket with that name"
   bad_step           | "expected `pick POCKET GRAMS at X Y Z [own N]`, `release POCKET`, `release-all` or `change TOOL`"
   unknown_tool       | "the layout has no tool with that name"
   bad_limit          | "the limit must be a whole number of gram-millimetres, from 0 to 9223372036854775807"
+  bad_payload        | "the payload must be a whole number of grams, from 0 to 9223372036854775807"
+  bad_inertia        | "the inertia limit must be a whole number of g*mm^2, from 0 to 9223372036854775807"
   bad_mass           | "a mass must be a whole number of grams, from 0 to 4294967295"
   bad_offset         | "an offset must be a whole number of millimetres, from -2147483648 to 2147483647"
   bad_own            | "`own` must be a whole number of g*mm^2, from 0 to 9223372036854775807"
@@ -39,26 +44,41 @@ pub data BadLine { number: Int, problem: Problem }
 pub fn parse_layout(text: Str) -> Layout fails BadLine {
   // Nothing that the file lists is dropped, changed or put on another tool, and nothing is added.
   claim if succeeds {
-    rules.has_every_line(text.lines(), text.lines().size, result.limit, result.tools)
+    rules.has_every_line(
+      text.lines(),
+      text.lines().size,
+      result.limit,
+      result.ratings,
+      result.tools,
+    )
   }
 
   claim if succeeds { rules.has_one_for_each(text.lines(), result.tools) }
   claim if succeeds { rules.count_lines(text.lines(), "limit") == 1 }
+  claim if succeeds { rules.has_one_for_each_rating(text.lines(), result.ratings) }
   claim if succeeds {
     every line in text.lines() { not rules.hides_a_line(line) }
   }
 
-  var limit: Limit? = none, tools = Map<Text, Tool>()
+  var limit: Limit? = none, ratings = Ratings {}, tools = Map<Text, Tool>()
   lines = text.lines()
   for index, line in lines {
-    invariant rules.has_every_line(lines, index, limit, tools)
+    invariant rules.has_every_line(lines, index, limit, ratings, tools)
     invariant rules.has_one_for_each(lines[..index], tools)
     invariant rules.count_lines(lines[..index], "limit") == if limit is none { 0 } else { 1 }
+    invariant rules.has_one_for_each_rating(lines[..index], ratings)
 
     {
       words = split_line(line)
       if words.is_empty() { continue }
-      if limit is none { limit = parse_limit(words) } else { add_to_layout(edit tools, words) }
+      if limit is none {
+        limit = parse_limit(words)
+      } else if words is ["payload" | "inertia", ..] {
+        if not tools.is_empty() { fail Problem.late_rating }
+        add_rating(edit ratings, words)
+      } else {
+        add_to_layout(edit tools, words)
+      }
     } catch problem {
       fail BadLine { number: index + 1, problem }
     }
@@ -68,7 +88,7 @@ pub fn parse_layout(text: Str) -> Layout fails BadLine {
   end = lines.size + 1
   wrist_limit = limit else fail BadLine { number: end, problem: :no_limit }
   if tools.is_empty() { fail BadLine { number: end, problem: :no_tool } }
-  Layout { limit: wrist_limit, tools }
+  Layout { limit: wrist_limit, ratings, tools }
 }
 
 // Each tool that the steps name is in the layout. Pockets are left for the ledger to judge.
@@ -140,6 +160,19 @@ fn parse_limit(words: [Str]) -> Limit fails Problem {
   ["limit", word] = words else fail :no_limit
   number = word.to_int() else fail :bad_limit
   Limit.of(number) else fail :bad_limit
+}
+
+fn add_rating(edit ratings: Ratings, words: [Str]) fails Problem {
+  proved require words is ["payload" | "inertia", ..]
+
+  is_payload = words[0] == "payload"
+  edit rating = if is_payload { ratings.payload } else { ratings.inertia }
+  if rating is not none { fail :repeated_rating }
+
+  bad_number: Problem = if is_payload { :bad_payload } else { :bad_inertia }
+  [_, word] = words else fail bad_number
+  number = word.to_int() else fail bad_number
+  rating = Limit.of(number) else fail bad_number
 }
 
 // A repeated name is refused, since one cup that replaced another would leave its mass uncounted.

@@ -253,3 +253,37 @@ test "`own N` comes once, and only at the end of an entry" {
     problem: :bad_layout_line,
   }
 }
+
+test "the ratings read back, in either order, or left out" (ratings: Ratings) {
+  payload = ratings.payload.map(grams => "payload {grams} # g\n") else ""
+  inertia = ratings.inertia.map(most => "inertia {most}\n") else ""
+  lines = each(payload + inertia, inertia + payload)
+  expect parse_layout("limit 5\n{lines}tool t").ratings == ratings
+}
+
+test "a rating is a whole number, up to the ends of its range" {
+  end = each(0, Int.max_value())
+  expect parse_layout("limit 5\npayload {end}\ninertia {end}\ntool t").ratings
+    == Ratings { payload: end, inertia: end }
+
+  (keyword, problem) = each(("payload", Problem.bad_payload), ("inertia", Problem.bad_inertia))
+  number = each(bad_numbers + ["", "5 5"])
+  expect parse_layout("limit 5\n{keyword} {number}\ntool t") fails BadLine { number: 2, problem }
+}
+
+test "a rating comes once, between the limit and the first tool" {
+  rating = each("payload 0", "inertia 0")
+  (layout, number, problem) = each(
+    ("@\nlimit 5\ntool t", 1, Problem.no_limit),
+    ("limit 5\n@\n@\ntool t", 3, Problem.repeated_rating),
+    ("limit 5\npayload 7\ninertia 7\n@\ntool t", 4, Problem.repeated_rating),
+    ("limit 5\ntool t\n@", 3, Problem.late_rating),
+    ("limit 5\ntool t\npocket p\n@\ntool u", 4, Problem.late_rating),
+    ("limit 5\n@", 3, Problem.no_tool),
+    ("limit 5\n@\nlimit 5\ntool t", 3, Problem.no_tool),
+    ("limit 5 # g*mm\r@\ntool t", 1, Problem.break_in_comment),
+  )
+
+  expect parse_layout(layout.replace("@", rating)) fails BadLine { number, problem }
+  expect sequence(rating) fails BadLine { number: 1, problem: :bad_step }
+}

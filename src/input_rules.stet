@@ -2,7 +2,7 @@
 
 import ledger { Tool }
 import maps
-import ledger/loads { Entry }
+import ledger/loads { Entry, Ratings }
 import ./input { Layout, Step }
 
 pub type Words = List<List<u8>>
@@ -110,6 +110,20 @@ pub spec fn spells_limit(words: Words, limit: Int) -> Bool {
   words.size == 2 and words[0] == "limit" and parsed_int(words[1]) == limit
 }
 
+// Whether these words are `payload N` or `inertia N`, and the ratings have that N.
+pub spec fn spells_rating(words: Words, ratings: Ratings) -> Bool {
+  if words.size != 2 { return false }
+  number = parsed_int(words[1]) else return false
+  (words[0] == "payload" and ratings.payload == number)
+    or (words[0] == "inertia" and ratings.inertia == number)
+}
+
+// Whether a rating has one line if it's given, and none if it isn't.
+pub spec fn has_one_for_each_rating(lines: [Str], ratings: Ratings) -> Bool {
+  count_lines(lines, "payload") == Int(ratings.payload is not none)
+    and count_lines(lines, "inertia") == Int(ratings.inertia is not none)
+}
+
 // Whether the tool at this position has the name, the component or the pocket that a line gives.
 pub spec fn is_in_tool(words: Words, tools: Map<Text, Tool>, position: Int) -> Bool {
   if not 0 <= position < tools.size or words.size < 2 { return false }
@@ -129,12 +143,22 @@ pub spec fn pocket_count(tools: Map<Text, Tool>) -> Int {
   maps.sum(tools, tool => tool.pockets.size)
 }
 
-// Whether each of the first `count` lines is blank, is the limit, or is in the tool last begun.
-pub spec fn has_every_line(lines: [Str], count: Int, limit: Int?, tools: Map<Text, Tool>) -> Bool {
+// Whether each of the first `count` lines is blank, is the limit, is a rating between the limit and
+// the first tool, or is in the tool last begun.
+pub spec fn has_every_line(
+  lines: [Str],
+  count: Int,
+  limit: Int?,
+  ratings: Ratings,
+  tools: Map<Text, Tool>,
+) -> Bool {
   count <= lines.size and every at in 0..count {
     words = words_in(lines[at])
     words.size == 0
       or (limit is some(number) and spells_limit(words, number))
+      or (spells_rating(words, ratings)
+        and count_lines(lines[..at], "limit") == 1
+        and count_lines(lines[..at], "tool") == 0)
       or is_in_tool(words, tools, count_lines(lines[..at + 1], "tool") - 1)
   }
 }

@@ -33,9 +33,15 @@ pub fn run(layout: Layout, steps: [Step]) -> Report {
   }
 
   table = tabulate(layout, [Step.change(layout.tools.key_at(0))] + steps)
-  title = "Masses are in g and moments in g*mm. The wrist's limit is {layout.limit}.\n"
-  text = title + unicode.format_table(table.rows, alignments)
+  text = title(layout) + unicode.format_table(table.rows, alignments)
   Report { text, has_refusal: table.has_refusal }
+}
+
+fn title(layout: Layout) -> Text {
+  var text = "Masses are in g and moments in g*mm. The wrist's limit is {layout.limit}."
+  if layout.ratings.payload is some(payload) { text += " Its payload is {payload}." }
+  if layout.ratings.inertia is some(most) { text += " Its inertia limit is {most} g*mm^2." }
+  text + "\n"
 }
 
 // Takes each step once and in order, from a bare flange, and gives each one row.
@@ -44,15 +50,17 @@ fn tabulate(layout: Layout, steps: [Step]) -> Table {
 
   spec ledgers = result.ledgers
   claim result.rows.size == steps.size + 1 and ledgers.size == steps.size + 1
-  claim is_bare(ledgers[0], layout.limit)
+  claim is_bare(ledgers[0], layout)
   claim are_followed(layout, steps, steps.size, ledgers, result.rows)
   claim result.has_refusal == any at, step in steps { not allows(ledgers[at], step, layout) }
 
-  var ledger = Ledger.new(layout.limit), rows: List<List<Text>> = [headings], has_refusal = false
+  var ledger = Ledger.new(layout.limit, layout.ratings)
+  var rows: List<List<Text>> = [headings]
+  var has_refusal = false
   spec var history: List<Ledger> = [ledger]
   for number, step in steps {
     invariant rows.size == number + 1 and history.size == number + 1
-    invariant is_bare(history[0], layout.limit) and identical(history[number], ledger)
+    invariant is_bare(history[0], layout) and identical(history[number], ledger)
 
     var refusal: Refusal? = none
     take_step(edit ledger, step, layout) catch reason {

@@ -75,6 +75,17 @@ test "a first tool that's past the limit leaves the flange bare" {
   ]
 }
 
+test "the title and a refusal give the ratings in a fixed order" {
+  report = report_of("limit 5\ninertia 7\npayload 1\ntool t\ncomponent c 2 at 3 0 0", "")
+  lines = report.text.lines()
+  expect report.has_refusal
+  expect lines[0]
+    == "Masses are in g and moments in g*mm. The wrist's limit is 5. Its payload is 1. Its inertia limit is 7 g*mm^2."
+  expect lines[2].ends_with(
+    "  refused: the mass would be 2, which is over 1; the moment would be 6, which is over 5; the inertia would be 18, which is over 7"
+  )
+}
+
 fn expect_plain_report(cell: plain.Cell) {
   report = report_of(cell.layout_file(), cell.sequence_file())
   expected = cell.expected_lines()

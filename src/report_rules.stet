@@ -1,7 +1,7 @@
 // What the report's rows have to say. Only the claims in report.stet use this.
 
 import ledger { Ledger, Tool, can_carry }
-import ledger/loads { Limit, MassMoment, Totals, within }
+import ledger/loads { MassMoment, Totals, within }
 import ./input { Layout, Step }
 
 // Whether each of the first `count` steps leads from its ledger to the next, which its row shows.
@@ -24,8 +24,9 @@ pub spec fn are_followed(
   }
 }
 
-pub spec fn is_bare(ledger: Ledger, limit: Limit) -> Bool {
-  ledger.limit == limit
+pub spec fn is_bare(ledger: Ledger, layout: Layout) -> Bool {
+  ledger.limit == layout.limit
+    and ledger.ratings == layout.ratings
     and ledger.parts.is_empty()
     and ledger.tool.components.is_empty()
     and ledger.tool.pockets.is_empty()
