@@ -3,7 +3,7 @@
 import big
 import ledger { Ledger, Overload, Refusal }
 import unicode
-import ledger/loads { Limit, MassMoment, within }
+import ledger/loads { Limit, MassMoment, Ratings, within }
 import ./input { Layout, Step }
 import ./report_rules { allows, are_followed, is_bare, is_long_enough, leads_to, shows }
 
@@ -16,8 +16,15 @@ data Table {
   ledgers: ProofOnly<List<Ledger>>,  // The ledger before each step, and then after the last.
 }
 
-const headings: List<Text> = ["#", "step", "mass", "x", "y", "z", "moment", "result"]
-const alignments: List<unicode.Align> = [:right, :left, :right, :right, :right, :right, :right]
+fn headings(ratings: Ratings) -> List<Text> {
+  var cells: List<Text> = ["#", "step", "mass", "x", "y", "z", "moment"]
+  if ratings.inertia is not none { cells.push("inertia") }
+  cells + ["result"]
+}
+
+fn alignment(heading: Str) -> unicode.Align {
+  if heading is "step" | "result" { :left } else { :right }
+}
 
 // Step 0 fits the layout's first tool. After a refusal, it carries on with the load unchanged.
 pub fn run(layout: Layout, steps: [Step]) -> Report {
@@ -33,6 +40,7 @@ pub fn run(layout: Layout, steps: [Step]) -> Report {
   }
 
   table = tabulate(layout, [Step.change(layout.tools.key_at(0))] + steps)
+  alignments = headings(layout.ratings).map(heading => alignment(heading))
   text = title(layout) + unicode.format_table(table.rows, alignments)
   Report { text, has_refusal: table.has_refusal }
 }
@@ -55,7 +63,7 @@ fn tabulate(layout: Layout, steps: [Step]) -> Table {
   claim result.has_refusal == any at, step in steps { not allows(ledgers[at], step, layout) }
 
   var ledger = Ledger.new(layout.limit, layout.ratings)
-  var rows: List<List<Text>> = [headings]
+  var rows: List<List<Text>> = [headings(layout.ratings)]
   var has_refusal = false
   spec var history: List<Ledger> = [ledger]
   for number, step in steps {
@@ -90,10 +98,10 @@ fn take_step(edit ledger: Ledger, step: Step, layout: Layout) fails Refusal {
 }
 
 fn row(number: Int, step: Step, ledger: Ledger, refusal: Refusal?) -> List<Text> {
-  claim shows(result, number, step, ledger.totals, refusal is none)
+  claim shows(result, number, step, ledger, refusal is none)
 
   moment = ledger.totals.moment
-  [
+  var cells: List<Text> = [
     "{number}",
     describe(step),
     "{ledger.totals.grams}",
@@ -103,6 +111,9 @@ fn row(number: Int, step: Step, ledger: Ledger, refusal: Refusal?) -> List<Text>
     length_cell(moment),
     if refusal is some(reason) { "refused: {explain(reason, ledger)}" } else { "ok" },
   ]
+
+  if ledger.ratings.inertia is not none { cells.insert(7, ledger.totals.inertia.decimal()) }
+  cells
 }
 
 fn length_cell(moment: MassMoment) -> Text {

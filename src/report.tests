@@ -86,6 +86,22 @@ test "the title and a refusal give the ratings in a fixed order" {
   )
 }
 
+test "there's an inertia column only if inertia is rated" {
+  tool = "tool t\ncomponent c 2 at 3 0 0 own 4\npocket a"
+  sequence = "pick a 1 at -6 0 0 own 100"
+  expect report_of("limit 9\ninertia 200\n{tool}", sequence).text.lines()[1..4] == [
+    "#  step      mass  x  y  z  moment  inertia  result",
+    "0  change t     2  6  0  0       6       22  ok",
+    "1  pick a       3  0  0  0       0      158  ok",
+  ]
+
+  expect report_of("limit 9\n" + each("", "payload 3\n") + tool, sequence).text.lines()[1..4] == [
+    "#  step      mass  x  y  z  moment  result",
+    "0  change t     2  6  0  0       6  ok",
+    "1  pick a       3  0  0  0       0  ok",
+  ]
+}
+
 fn expect_plain_report(cell: plain.Cell) {
   report = report_of(cell.layout_file(), cell.sequence_file())
   expected = cell.expected_lines()

@@ -1,7 +1,7 @@
 // What the report's rows have to say. Only the claims in report.stet use this.
 
 import ledger { Ledger, Tool, can_carry }
-import ledger/loads { MassMoment, Totals, within }
+import ledger/loads { MassMoment, within }
 import ./input { Layout, Step }
 
 // Whether each of the first `count` steps leads from its ledger to the next, which its row shows.
@@ -18,7 +18,7 @@ pub spec fn are_followed(
         rows[at + 1],
         at,
         steps[at],
-        ledgers[at + 1].totals,
+        ledgers[at + 1],
         allows(ledgers[at], steps[at], layout),
       )
   }
@@ -61,18 +61,21 @@ spec fn carries_only(ledger: Ledger, tool: Tool, before: Ledger) -> Bool {
   ledger.parts.is_empty() and identical(ledger.tool, tool) and ledger.is_rated_like(before)
 }
 
-// Whether a row names its step, has these totals, and says whether the step was allowed. It leaves
-// out the wording of a refusal's reason, and allows a length that's too long.
+// Whether a row names its step, has the ledger's totals, and says whether the step was allowed. It
+// leaves out the wording of a refusal's reason, and allows a length that's too long.
 pub spec fn shows(
   cells: [Text],
   number: Int,
   step: Step,
-  totals: Totals,
+  ledger: Ledger,
   is_allowed: Bool,
 ) -> Bool {
   opaque
 
-  cells.size == 8
+  totals = ledger.totals
+  has_inertia = ledger.ratings.inertia is not none
+  last = 7 + Int(has_inertia)
+  cells.size == last + 1
     and cells[0] == signed_decimal(number)
     and names(cells[1], step)
     and cells[2] == signed_decimal(totals.grams)
@@ -80,7 +83,8 @@ pub spec fn shows(
     and cells[4] == signed_decimal(totals.moment.y)
     and cells[5] == signed_decimal(totals.moment.z)
     and is_long_enough(cells[6], totals.moment)
-    and if is_allowed { cells[7] == "ok" } else { cells[7].starts_with("refused: ") }
+    and (not has_inertia or cells[7] == signed_decimal(totals.inertia.value()))
+    and if is_allowed { cells[last] == "ok" } else { cells[last].starts_with("refused: ") }
 }
 
 // Whether the cell holds a number that's no less than the moment's length.
