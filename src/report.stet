@@ -5,7 +5,8 @@ import ledger { Ledger, Overload, Refusal }
 import unicode
 import ledger/loads { Limit, MassMoment, Ratings, within }
 import ./input { Layout, Step }
-import ./report_rules { allows, are_followed, is_bare, is_long_enough, leads_to, shows }
+import ./peaks { Peaks, has_peaks }
+import ./report_rules { allows, are_followed, are_peaks, is_bare, leads_to, shows }
 
 pub data Report { text: Text, has_refusal: Bool }
 
@@ -13,6 +14,7 @@ pub data Report { text: Text, has_refusal: Bool }
 data Table {
   rows: List<List<Text>>,
   has_refusal: Bool,
+  peaks: Peaks,                      // These are only kept up if the report shows them.
   ledgers: ProofOnly<List<Ledger>>,  // The ledger before each step, and then after the last.
 }
 
@@ -35,13 +37,21 @@ pub fn run(layout: Layout, steps: [Step]) -> Report {
       and taken == [Step.change(layout.tools.key_at(0))] + steps
       and result.has_refusal == table.has_refusal
       and any unicode.format_table(rows, _) returned text {
-        rows == table.rows and result.text.ends_with(text)
+        rows == table.rows
+          and any Peaks.lines(peaks, limit, ratings) returned lines {
+            peaks == table.peaks
+              and limit == layout.limit
+              and ratings == layout.ratings
+              and result.text.ends_with(text + lines)
+          }
       }
   }
 
   table = tabulate(layout, [Step.change(layout.tools.key_at(0))] + steps)
   alignments = headings(layout.ratings).map(heading => alignment(heading))
-  text = title(layout) + unicode.format_table(table.rows, alignments)
+  text = title(layout)
+    + unicode.format_table(table.rows, alignments)
+    + table.peaks.lines(layout.limit, layout.ratings)
   Report { text, has_refusal: table.has_refusal }
 }
 
@@ -61,14 +71,16 @@ fn tabulate(layout: Layout, steps: [Step]) -> Table {
   claim is_bare(ledgers[0], layout)
   claim are_followed(layout, steps, steps.size, ledgers, result.rows)
   claim result.has_refusal == any at, step in steps { not allows(ledgers[at], step, layout) }
+  claim if has_peaks(layout.ratings) { are_peaks(result.peaks, result.rows, layout.ratings) }
 
   var ledger = Ledger.new(layout.limit, layout.ratings)
   var rows: List<List<Text>> = [headings(layout.ratings)]
-  var has_refusal = false
+  var has_refusal = false, peaks = Peaks {}
   spec var history: List<Ledger> = [ledger]
   for number, step in steps {
     invariant rows.size == number + 1 and history.size == number + 1
     invariant is_bare(history[0], layout) and identical(history[number], ledger)
+    invariant if has_peaks(layout.ratings) { are_peaks(peaks, rows, layout.ratings) }
 
     var refusal: Refusal? = none
     take_step(edit ledger, step, layout) catch reason {
@@ -76,11 +88,13 @@ fn tabulate(layout: Layout, steps: [Step]) -> Table {
       has_refusal = true
     }
 
-    rows.push(row(number, step, ledger, refusal))
+    shown_length = length(ledger.totals.moment)
+    rows.push(row(number, step, ledger, shown_length, refusal))
+    if has_peaks(layout.ratings) { peaks.note(number, ledger.totals, shown_length) }
     spec history += [ledger]
   }
 
-  Table { rows, has_refusal, ledgers: proof_only(history) }
+  Table { rows, has_refusal, peaks, ledgers: proof_only(history) }
 }
 
 fn take_step(edit ledger: Ledger, step: Step, layout: Layout) fails Refusal {
@@ -97,7 +111,20 @@ fn take_step(edit ledger: Ledger, step: Step, layout: Layout) fails Refusal {
   }
 }
 
-fn row(number: Int, step: Step, ledger: Ledger, refusal: Refusal?) -> List<Text> {
+fn row(
+  number: Int,
+  step: Step,
+  ledger: Ledger,
+  shown_length: big.Nat,
+  refusal: Refusal?,
+) -> List<Text> {
+  proved require within(
+    ledger.totals.moment.x,
+    ledger.totals.moment.y,
+    ledger.totals.moment.z,
+    shown_length.value(),
+  )
+
   claim shows(result, number, step, ledger, refusal is none)
 
   moment = ledger.totals.moment
@@ -108,7 +135,7 @@ fn row(number: Int, step: Step, ledger: Ledger, refusal: Refusal?) -> List<Text>
     "{moment.x}",
     "{moment.y}",
     "{moment.z}",
-    length_cell(moment),
+    length_cell(shown_length),
     if refusal is some(reason) { "refused: {explain(reason, ledger)}" } else { "ok" },
   ]
 
@@ -116,11 +143,9 @@ fn row(number: Int, step: Step, ledger: Ledger, refusal: Refusal?) -> List<Text>
   cells
 }
 
-fn length_cell(moment: MassMoment) -> Text {
-  claim is_long_enough(result, moment)
+fn length_cell(shown: big.Nat) -> Text {
+  claim parsed_int(result) == shown.value()
 
-  shown = length(moment)
-  prove parsed_int(decimal(shown.value())) == shown.value()
   shown.decimal()
 }
 

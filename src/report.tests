@@ -102,6 +102,28 @@ test "there's an inertia column only if inertia is rated" {
   ]
 }
 
+test "each rating's peak follows the table, and a refused step doesn't count" {
+  tool = "tool t\ncomponent c 2 at 3 0 0\npocket a"
+  sequence = "pick a 1 at -6 0 0\nrelease a\npick a 5 at 0 0 0\nrelease a\npick a 9 at 9 0 0"
+  mass = "Peak mass: 7 at step 3, 88% of 8.\n"
+  moment = "Peak moment: 6 at step 0, 67% of 9.\n"
+  inertia = "Peak inertia: 54 at step 1, 27% of 200.\n"
+  (ratings, peaks) = each(
+    ("", ""),
+    ("payload 8", mass + moment),
+    ("inertia 200", moment + inertia),
+    ("inertia 200\npayload 8", mass + moment + inertia),
+  )
+
+  expect report_of("limit 9\n{ratings}\n{tool}", sequence).text.lines()[8..] == peaks.lines()
+}
+
+test "moments that round up to the same number tie, so the first is the peak" {
+  sequence = "pick a 1 at 4 1 0\nrelease a\npick a 1 at 4 3 0"
+  report = report_of("limit 5\npayload 1\ntool t\npocket a", sequence)
+  expect report.text.ends_with("Peak moment: 5 at step 1, 100% of 5.\n")
+}
+
 fn expect_plain_report(cell: plain.Cell) {
   report = report_of(cell.layout_file(), cell.sequence_file())
   expected = cell.expected_lines()

@@ -1,8 +1,9 @@
 // What the report's rows have to say. Only the claims in report.stet use this.
 
 import ledger { Ledger, Tool, can_carry }
-import ledger/loads { MassMoment, within }
+import ledger/loads { MassMoment, Ratings, within }
 import ./input { Layout, Step }
+import ./peaks { Peak, Peaks }
 
 // Whether each of the first `count` steps leads from its ledger to the next, which its row shows.
 pub spec fn are_followed(
@@ -88,7 +89,7 @@ pub spec fn shows(
 }
 
 // Whether the cell holds a number that's no less than the moment's length.
-pub spec fn is_long_enough(cell: Str, moment: MassMoment) -> Bool {
+spec fn is_long_enough(cell: Str, moment: MassMoment) -> Bool {
   opaque
 
   parsed_int(cell) is some(shown) and shown >= 0 and within(moment.x, moment.y, moment.z, shown)
@@ -102,3 +103,25 @@ spec fn names(cell: Str, step: Step) -> Bool {
     :change(tool) => cell == "change " + tool
   }
 }
+
+// Whether each peak is that of its column. The rows have the headings first.
+pub spec fn are_peaks(peaks: Peaks, rows: [List<Text>], ratings: Ratings) -> Bool {
+  is_peak(peaks.mass, rows, 2)
+    and is_peak(peaks.moment, rows, 6)
+    and (ratings.inertia is none or is_peak(peaks.inertia, rows, 7))
+}
+
+// Whether the peak's row shows it, no row shows more, and each earlier row shows less.
+spec fn is_peak(peak: Peak, rows: [List<Text>], column: Int) -> Bool {
+  most = peak.figure.value()
+  if rows.size <= 1 { return most == 0 and peak.step == 0 }
+  0 <= peak.step < rows.size - 1
+    and number_in(rows[peak.step + 1], column) == most
+    and every step in 0..rows.size - 1 {
+      number_in(rows[step + 1], column) is some(number)
+        and number <= most
+        and (number < most or step >= peak.step)
+    }
+}
+
+spec fn number_in(cells: [Text], column: Int) -> Int? { parsed_int(try cells.get(column)) }
