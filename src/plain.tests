@@ -12,14 +12,16 @@ pub table Name | word: Str {
 
 // A cell's numbers are small multiples of its units, so that steps often land on the limit. In the
 // largest units they reach the ends of their ranges, and a moment can outgrow 64 bits.
-pub table Units | grams: Int    | millimetres: Int {
-  smallest      | 1             | 1
-  usual         | 250           | 40
-  largest       | 1_431_655_765 | 715_827_882
+// There an inertia is far past any rating, unless it's only an entry's own.
+pub table Units | grams: Int    | millimetres: Int | inertia: Int {
+  smallest      | 1             | 1                | 1
+  usual         | 250           | 40               | 400_000
+  largest       | 1_431_655_765 | 715_827_882      | 153_722_867_280_912_930
 }
 
 pub type Small = Int where -3 <= it <= 3
-pub data Load { grams: Int where 0 <= it <= 3, x: Small, y: Small = 0, z: Small = 0 }
+pub type Few = Int where 0 <= it <= 3
+pub data Load { grams: Few, x: Small, y: Small = 0, z: Small = 0, own: Few? = none }
 pub data Tool { components: List<Load> where it.size <= 3, missing_pocket: Name? = none }
 pub type Step = pick(Name, Load) | release(Name) | release_all | change(Name) | again
 
@@ -37,9 +39,18 @@ pub data Cell {
   steps: List<Step>,
   units: Units = :smallest,
   style: Style = :tidy,
+  payload: Payload? = none,
+  inertia: Inertia? = none,
+  is_inertia_first: Bool = false,
 }
 
+pub type Payload = Int where 0 <= it <= 12
+pub type Inertia = Int where 0 <= it <= 60
+
 fn Cell.wrist_limit(self) -> Int { @limit * @units.grams * @units.millimetres }
+
+fn Cell.wrist_payload(self) -> Int? { (try @payload) * @units.grams }
+fn Cell.wrist_inertia(self) -> Int? { (try @inertia) * @units.inertia }
 
 // The steps, with each `again` replaced by the step before it.
 fn Cell.written_steps(self) -> List<Step> {
@@ -54,7 +65,8 @@ fn Cell.written_steps(self) -> List<Step> {
 
 fn Load.words(self, units: Units) -> Text {
   unit = units.millimetres
-  "{@grams * units.grams} at {@x * unit} {@y * unit} {@z * unit}"
+  ending = @own.map(own => " own {own * units.inertia}") else ""
+  "{@grams * units.grams} at {@x * unit} {@y * unit} {@z * unit}{ending}"
 }
 
 fn Step.title(self) -> Text {
@@ -73,6 +85,11 @@ fn Style.file(self, lines: [Text]) -> Text {
 
 pub fn Cell.layout_file(self) -> Text {
   var lines: List<Text> = ["limit {@wrist_limit()}"]
+  if @wrist_payload() is some(payload) { lines.push("payload {payload}") }
+  if @wrist_inertia() is some(inertia) {
+    lines.insert(if @is_inertia_first { 1 } else { lines.size }, "inertia {inertia}")
+  }
+
   for name in Name.all {
     tool = @tools[Int(name)]
     lines.push("tool {name.word}")
@@ -97,7 +114,7 @@ pub fn Cell.sequence_file(self) -> Text {
 type Wrist { tool: Tool? = none, held: List<(Name, Load)> = [] }
 type Impossible { reason: Text }
 
-// What the wrist would carry after the step, whatever the limit.
+// What the wrist would carry after the step, whatever the ratings.
 fn Wrist.after(self, step: Step, cell: Cell) -> Wrist fails Impossible {
   if step is :pick(pocket, _) | :release(pocket) {
     has_pocket = @tool is some(tool) and tool.missing_pocket != pocket
@@ -127,8 +144,8 @@ fn Wrist.after(self, step: Step, cell: Cell) -> Wrist fails Impossible {
 
 fn Wrist.holds(self, pocket: Name) -> Bool { @held.any(held => held.0 == pocket) }
 
-// The mass, and then the moment along x, y and z, added up afresh.
-fn Wrist.sums(self, units: Units) -> [i128; 4] {
+// The mass, the moment along x, y and z, and then the inertia, added up afresh.
+fn Wrist.sums(self, units: Units) -> [i128; 5] {
   var loads = @held.map(held => held.1)
   if @tool is some(tool) { loads += tool.components }
   unit = i128(units.grams) * units.millimetres
@@ -137,6 +154,8 @@ fn Wrist.sums(self, units: Units) -> [i128; 4] {
     unit * loads.sum(load => load.grams * load.x),
     unit * loads.sum(load => load.grams * load.y),
     unit * loads.sum(load => load.grams * load.z),
+    unit * units.millimetres * loads.sum(load => load.grams * (load.x.pow(2) + load.y.pow(2)))
+      + i128(units.inertia) * loads.sum(load => load.own else 0),
   ]
 }
 
@@ -154,12 +173,38 @@ pub fn length(x: i128, y: i128, z: i128) -> i128 {
   low
 }
 
+type Reading { name: Text, figure: i128, rating: Int }
+
+// The load's figure for each thing that's rated.
+fn Wrist.readings(self, cell: Cell) -> List<Reading> {
+  [grams, x, y, z, inertia] = @sums(cell.units)
+  all: List<(Text, i128, Int?)> = [
+    ("mass", grams, cell.wrist_payload()),
+    ("moment", length(x, y, z), cell.wrist_limit()),
+    ("inertia", inertia, cell.wrist_inertia()),
+  ]
+
+  all.filter_map(((name, figure, rating)) => Reading { name, figure, rating: try rating })
+}
+
+// `column` has one rating's reading after each step.
+fn peak_line(column: [Reading]) -> Text {
+  peak = column.map(reading => reading.figure).max() else panic("there's always a step 0")
+  step = column.find_where(reading => reading.figure == peak) else panic("it's one of them")
+  rating = column[step].rating
+  var percent: i128 = 0
+  while percent * rating < 100 * peak { percent += 1 }
+  "Peak {column[step].name}: {peak} at step {step}, {percent}% of {rating}."
+}
+
 fn Wrist.take_step(edit self, step: Step, cell: Cell) -> Text {
   next = @after(step, cell) catch impossible { return "refused: {impossible.reason}" }
-  [_, x, y, z] = next.sums(cell.units)
-  moment = length(x, y, z)
-  if moment > cell.wrist_limit() {
-    return "refused: the moment would be {moment}, which is over {cell.wrist_limit()}"
+  passed = next.readings(cell).filter(reading => reading.figure > reading.rating)
+  if not passed.is_empty() {
+    return "refused: "
+      + passed
+        .map(over => "the {over.name} would be {over.figure}, which is over {over.rating}")
+        .join("; ")
   }
 
   self = next
@@ -168,16 +213,28 @@ fn Wrist.take_step(edit self, step: Step, cell: Cell) -> Text {
 
 // The report's lines, with one space between words.
 pub fn Cell.expected_lines(self) -> List<Text> {
-  var wrist = Wrist {}
+  var wrist = Wrist {}, history = List<List<Reading>>()
+  payload_note = @wrist_payload().map(most => " Its payload is {most}.") else ""
+  inertia_note = @wrist_inertia().map(most => " Its inertia limit is {most} g*mm^2.") else ""
   var lines: List<Text> = [
-    "Masses are in g and moments in g*mm. The wrist's limit is {@wrist_limit()}.",
-    "# step mass x y z moment result",
+    "Masses are in g and moments in g*mm. The wrist's limit is {@wrist_limit()}.{payload_note}{inertia_note}",
+    if @inertia is none {
+      "# step mass x y z moment result"
+    } else {
+      "# step mass x y z moment inertia result"
+    },
   ]
 
   for number, step in [Step.change(Name.all[0])] + @written_steps() {
     outcome = wrist.take_step(step, self)
-    [grams, x, y, z] = wrist.sums(@units)
-    lines.push("{number} {step.title()} {grams} {x} {y} {z} {length(x, y, z)} {outcome}")
+    [grams, x, y, z, inertia] = wrist.sums(@units)
+    ending = if @inertia is none { outcome } else { "{inertia} {outcome}" }
+    lines.push("{number} {step.title()} {grams} {x} {y} {z} {length(x, y, z)} {ending}")
+    history.push(wrist.readings(self))
+  }
+
+  if @payload is not none or @inertia is not none {
+    for at in 0..history[0].size { lines.push(peak_line(history.map(readings => readings[at]))) }
   }
 
   lines

@@ -133,6 +133,7 @@ fn expect_plain_report(cell: plain.Cell) {
 
 test "a drawn cell's report agrees with the plain version" (cell: plain.Cell) {
   expect_plain_report(cell)
+  expect_plain_report(plain.Cell { ..cell, payload: none, inertia: none })
 }
 
 // A drawn sequence usually has several refusals, which hide one that isn't counted. Among these,
@@ -157,4 +158,11 @@ test "every short sequence agrees with the plain version" {
 
   steps = [each(menu), each(menu), each(menu)]
   expect_plain_report(plain.Cell { limit: 2, tools, steps })
+  expect_plain_report(plain.Cell {
+    limit: 2,
+    tools,
+    steps,
+    payload: each(2, 4),
+    inertia: each(12, 13),
+  })
 }
