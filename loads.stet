@@ -84,32 +84,34 @@ pub fn MassMoment.is_within(self, limit: Limit) -> Bool {
   i128(x) * x <= i128(limit) * limit - i128(y) * y - i128(z) * z
 }
 
-// Adds up the entries.
+// Adds up the entries, in one pass. Each sum fits in an i128, as a Map has fewer than 2^32 entries.
 pub fn Totals.of(entries: Map<Text, Entry>) -> Totals {
-  Totals {
-    grams: maps.sum(entries, entry => entry.grams),
-    moment: MassMoment {
-      x: maps.sum(entries, entry => entry.grams * entry.offset.x),
-      y: maps.sum(entries, entry => entry.grams * entry.offset.y),
-      z: maps.sum(entries, entry => entry.grams * entry.offset.z),
-    },
-    inertia: big.Integer.from_i128(sum_inertias(entries)),
-  }
-}
+  claim result.grams == maps.sum(entries, entry => entry.grams)
+  claim result.moment.x == maps.sum(entries, entry => entry.grams * entry.offset.x)
+  claim result.moment.y == maps.sum(entries, entry => entry.grams * entry.offset.y)
+  claim result.moment.z == maps.sum(entries, entry => entry.grams * entry.offset.z)
+  claim result.inertia.value() == inertia(entries)
 
-// One Map's sum fits in an i128, since it has fewer than 2^32 entries.
-fn sum_inertias(entries: Map<Text, Entry>) -> i128 {
-  claim result == inertia(entries)
-
-  var total: i128 = 0
+  var grams: i128 = 0, x: i128 = 0, y: i128 = 0, z: i128 = 0, about_z: i128 = 0
   for at in 0..entries.size {
-    invariant total == entries.entry_list()[..at].sum(named => inertia_of(named.value))
-    invariant 0 <= total <= at * (1 << 95)
+    spec done = entries.entry_list()[..at]
 
-    total += entries.value_at(at).inertia()
+    invariant grams == done.sum(named => named.value.grams)
+    invariant x == done.sum(named => named.value.grams * named.value.offset.x)
+    invariant y == done.sum(named => named.value.grams * named.value.offset.y)
+    invariant z == done.sum(named => named.value.grams * named.value.offset.z)
+    invariant about_z == done.sum(named => inertia_of(named.value))
+    invariant 0 <= about_z <= at * (1 << 95)
+
+    entry = entries.value_at(at)
+    grams += entry.grams
+    x += entry.grams * entry.offset.x
+    y += entry.grams * entry.offset.y
+    z += entry.grams * entry.offset.z
+    about_z += entry.inertia()
   }
 
-  total
+  Totals { grams, moment: MassMoment { x, y, z }, inertia: big.Integer.from_i128(about_z) }
 }
 
 pub fn Totals.plus(self, entry: Entry) -> Totals {
