@@ -40,10 +40,14 @@ pub data Totals { grams: i128, moment: MassMoment, inertia: big.Integer }
 
 // An entry's inertia as the spec words it. It's kept apart from the code that it judges.
 pub spec fn inertia_of(entry: Entry) -> Int {
+  claim result >= 0
+
   entry.grams * (entry.offset.x * entry.offset.x + entry.offset.y * entry.offset.y) + entry.own
 }
 
 pub spec fn inertia(entries: Map<Text, Entry>) -> Int {
+  claim result >= 0
+
   entries.entry_list().sum(named => inertia_of(named.value))
 }
 

@@ -165,6 +165,15 @@ fn parse_limit(words: [Str]) -> Limit fails Problem {
 fn add_rating(edit ratings: Ratings, words: [Str]) fails Problem {
   proved require words is ["payload" | "inertia", ..]
 
+  claim if succeeds { rules.spells_rating(words, ratings) }
+  claim if succeeds {
+    if words[0] == "payload" {
+      (old ratings).payload is none and ratings.inertia == (old ratings).inertia
+    } else {
+      (old ratings).inertia is none and ratings.payload == (old ratings).payload
+    }
+  }
+
   is_payload = words[0] == "payload"
   edit rating = if is_payload { ratings.payload } else { ratings.inertia }
   if rating is not none { fail :repeated_rating }

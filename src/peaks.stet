@@ -15,9 +15,22 @@ pub fn has_peaks(ratings: Ratings) -> Bool {
 
 // `length` is the moment as its column shows it, so two that round up to the same number tie.
 pub fn Peaks.note(edit self, step: Int, totals: Totals, take length: big.Nat) {
+  claim @mass.follows(old @mass, step, totals.grams)
+  claim @moment.follows(old @moment, step, (old length).value())
+  claim @inertia.follows(old @inertia, step, totals.inertia.value())
+
   @mass.note(step, Integer.from_i128(totals.grams))
   @moment.note(step, length.to_integer())
   @inertia.note(step, totals.inertia)
+}
+
+// Whether this is what `before` becomes, once a step has shown `figure`.
+pub spec fn Peak.follows(self, before: Peak, step: Int, figure: Int) -> Bool {
+  if figure > before.figure.value() {
+    @figure.value() == figure and @step == step
+  } else {
+    identical(self, before)
+  }
 }
 
 fn Peak.note(edit self, step: Int, figure: Integer) {

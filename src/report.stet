@@ -6,7 +6,9 @@ import unicode
 import ledger/loads { Limit, MassMoment, Ratings, within }
 import ./input { Layout, Step }
 import ./peaks { Peaks, has_peaks }
-import ./report_rules { allows, are_followed, are_peaks, is_bare, leads_to, shows }
+import ./report_rules {
+  allows, are_followed, are_peaks, is_bare, leads_to, number_in, peak_keeps_up, shows,
+}
 
 pub data Report { text: Text, has_refusal: Bool }
 
@@ -89,8 +91,20 @@ fn tabulate(layout: Layout, steps: [Step]) -> Table {
     }
 
     shown_length = length(ledger.totals.moment)
-    rows.push(row(number, step, ledger, shown_length, refusal))
-    if has_peaks(layout.ratings) { peaks.note(number, ledger.totals, shown_length) }
+    cells = row(number, step, ledger, shown_length, refusal)
+    if has_peaks(layout.ratings) {
+      spec before = peaks
+      peaks.note(number, ledger.totals, shown_length)
+      proof peak_keeps_up(before.mass, peaks.mass, rows, cells, 2)
+      proof peak_keeps_up(before.moment, peaks.moment, rows, cells, 6)
+      proof {
+        if layout.ratings.inertia is not none {
+          peak_keeps_up(before.inertia, peaks.inertia, rows, cells, 7)
+        }
+      }
+    }
+
+    rows.push(cells)
     spec history += [ledger]
   }
 
@@ -126,6 +140,10 @@ fn row(
   )
 
   claim shows(result, number, step, ledger, refusal is none)
+  claim number_in(result, 2) == ledger.totals.grams and number_in(result, 6) == shown_length.value()
+  claim if ledger.ratings.inertia is not none {
+    number_in(result, 7) == ledger.totals.inertia.value()
+  }
 
   moment = ledger.totals.moment
   var cells: List<Text> = [

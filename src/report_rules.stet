@@ -112,7 +112,9 @@ pub spec fn are_peaks(peaks: Peaks, rows: [List<Text>], ratings: Ratings) -> Boo
 }
 
 // Whether the peak's row shows it, no row shows more, and each earlier row shows less.
-spec fn is_peak(peak: Peak, rows: [List<Text>], column: Int) -> Bool {
+pub spec fn is_peak(peak: Peak, rows: [List<Text>], column: Int) -> Bool {
+  opaque
+
   most = peak.figure.value()
   if rows.size <= 1 { return most == 0 and peak.step == 0 }
   0 <= peak.step < rows.size - 1
@@ -124,4 +126,20 @@ spec fn is_peak(peak: Peak, rows: [List<Text>], column: Int) -> Bool {
     }
 }
 
-spec fn number_in(cells: [Text], column: Int) -> Int? { parsed_int(try cells.get(column)) }
+pub spec fn number_in(cells: [Text], column: Int) -> Int? { parsed_int(try cells.get(column)) }
+
+// A peak that takes note of a new row's figure is still its column's peak.
+pub proof fn peak_keeps_up(
+  before: Peak,
+  after: Peak,
+  rows: [List<Text>],
+  cells: List<Text>,
+  column: Int,
+) {
+  require rows.size >= 1, is_peak(before, rows, column)
+  require number_in(cells, column) is some(figure)
+    and figure >= 0
+    and after.follows(before, rows.size - 1, figure)
+
+  claim is_peak(after, rows + [cells], column)
+}
