@@ -10,7 +10,7 @@ stet add "$library" cell/ledger
 # Every type, call and field that README.md offers can be reached from there.
 cat > src/main.stet <<'END'
 import cell/ledger { Ledger, Refusal, Tool }
-import cell/ledger/loads { Entry, Grams, Limit, Millimetres, Offset, Totals }
+import cell/ledger/loads { Entry, Grams, Limit, Millimetres, Offset, OwnInertia, Ratings, Totals }
 
 fn show(totals: Totals) {
   Console.print("{totals.grams} g, {totals.moment.x} {totals.moment.y} {totals.moment.z}")
@@ -39,6 +39,18 @@ fn main() {
   wrist.pick("b", part)
   wrist.release_all()
   show(wrist.totals)
+
+  var rated = Ledger.new(limit, Ratings { payload: 15, inertia: 20_000 })
+  rated.change_tool(tool)
+  Console.print("{rated.totals.inertia} of {rated.ratings.inertia else 0} g*mm^2")
+  own = OwnInertia.of(7) else panic("it's in range")
+  rated.pick("a", Entry { ..part, own }) catch Refusal(refusal) {
+    if refusal is :over_ratings(over) {
+      if over.grams is some(figure) { Console.print("refused at {figure} g") }
+      if over.moment is some(moment) { Console.print("refused at y = {moment.y}") }
+      if over.inertia is some(figure) { Console.print("refused at {figure} g*mm^2") }
+    }
+  }
 }
 END
 
@@ -50,4 +62,7 @@ refused at y = 800
 1 of 2 held, within 500
 10 g, 300 0 0
 10 g, 300 0 0
+9000 of 20000 g*mm^2
+refused at 20 g
+refused at 25007 g*mm^2
 END

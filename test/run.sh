@@ -62,3 +62,30 @@ wc -l < out > count
 expect_text count 200004
 tail -n 1 out | tr -s ' ' > last
 expect_text last '200001 release p0 429496729500000 0 0 0 0 refused: that pocket is empty'
+
+# The same gripper is far too wide for any inertia limit once it picks, and the figure is exact.
+{ head -n 1 layout; echo 'inertia 9223372036854775807'; tail -n +2 layout; } > rated
+expect_exit 1 "$PROGRAM" rated sequence
+expect_text out 'refused: the inertia would be 19807040605507654314838982655, which is over 9223372036854775807'
+
+# A huge load that reaches its payload and its inertia limit exactly, and then gives it all back.
+awk 'BEGIN {
+  print "limit 9223372036854775807\npayload 429496729500000\ninertia 9223372036854700000\ntool huge"
+  for (i = 0; i <= 100000; i++) print "pocket p" i
+}' > layout
+awk 'BEGIN {
+  for (i = 0; i < 100000; i++) print "pick p" i " 4294967295 at " (i % 2 ? "-" : "") "100 0 0 own 49284047418547"
+  print "pick p100000 1 at 0 0 0 own 1"
+  for (i = 0; i < 100000; i++) print "release p" i
+}' > sequence
+
+expect_exit 1 "$PROGRAM" layout sequence
+grep refused out > refusals
+expect_text refusals 'the mass would be 429496729500001, which is over 429496729500000; the inertia would be 9223372036854700001,'
+tail -n 4 out | tr -s ' ' > last
+diff - last <<'END'
+200001 release p99999 0 0 0 0 0 0 ok
+Peak mass: 429496729500000 at step 100000, 100% of 429496729500000.
+Peak moment: 429496729500 at step 1, 1% of 9223372036854775807.
+Peak inertia: 9223372036854700000 at step 100000, 100% of 9223372036854700000.
+END
