@@ -95,8 +95,10 @@ fn tabulate(layout: Layout, steps: [Step]) -> Table {
     if has_peaks(layout.ratings) {
       spec before = peaks
       peaks.note(number, ledger.totals, shown_length)
-      proof peak_keeps_up(before.mass, peaks.mass, rows, cells, 2)
-      proof peak_keeps_up(before.moment, peaks.moment, rows, cells, 6)
+
+      // Each peak has taken note of its own column's cell in the new row.
+      proof peak_keeps_up(before.mass, peaks.mass, rows, cells, 2)      // mass
+      proof peak_keeps_up(before.moment, peaks.moment, rows, cells, 6)  // moment
       proof {
         if layout.ratings.inertia is not none {
           peak_keeps_up(before.inertia, peaks.inertia, rows, cells, 7)
