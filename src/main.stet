@@ -14,7 +14,7 @@ import ./report
 
 // Reports the wrist's load after each step of a pick sequence.
 data Options {
-  layout: cli.File,    // the wrist's limit, and each tool's components and pockets
+  layout: cli.File,    // the wrist's ratings, and each tool's components and pockets
   sequence: cli.File,  // the picks, releases and tool changes, one on each line
 }
 
