@@ -8,10 +8,9 @@ pub module
 must be proved
 must not panic
 
-import big
 import maps
 import ./loads {
-  Entry, Limit, MassMoment, Offset, Ratings, Totals, inertia, inertia_of, meets, within,
+  Entry, Inertia, Limit, MassMoment, Offset, Ratings, Totals, inertia, inertia_of, meets, within,
 }
 
 // A gripper: its components, such as cups, cameras and plates, and its pockets, each by name.
@@ -19,7 +18,7 @@ pub data Tool { components: Map<Text, Entry> = Map(), pockets: Set<Text> = Set()
 
 // The figure that a step would have caused for each rating that it would pass, and none for the
 // rest.
-pub data Overload { grams: i128?, moment: MassMoment?, inertia: big.Integer? }
+pub data Overload { grams: i128?, moment: MassMoment?, inertia: Inertia? }
 
 pub type Refusal =
   | over_limit(MassMoment)  // Only the moment would be too much, and this is what it would be.
@@ -263,8 +262,7 @@ pub fn Ledger.release_all(edit self) {
 fn Ledger.unless_overloaded(self, take totals: Totals) -> Totals fails Refusal {
   is_mass_over = @ratings.payload is some(payload) and totals.grams > payload
   is_moment_over = not totals.moment.is_within(@limit)
-  is_inertia_over =
-    @ratings.inertia is some(most) and totals.inertia.compare(big.Integer.from_int(most)) > 0
+  is_inertia_over = @ratings.inertia is some(most) and not totals.inertia.is_within(most)
 
   if is_mass_over or is_inertia_over {
     fail :over_ratings(Overload {

@@ -1,4 +1,3 @@
-import big
 import ./loads { Grams, Millimetres }
 
 fn at(grams: Grams, x: Millimetres, y: Millimetres = 0, z: Millimetres = 0) -> Entry {
@@ -6,7 +5,7 @@ fn at(grams: Grams, x: Millimetres, y: Millimetres = 0, z: Millimetres = 0) -> E
 }
 
 fn totals(grams: Int, x: Int, y: Int = 0, z: Int = 0, inertia: Int = 0) -> Totals {
-  Totals { grams, moment: MassMoment { x, y, z }, inertia: big.Integer.from_int(inertia) }
+  Totals { grams, moment: MassMoment { x, y, z }, inertia: Inertia.of(inertia) }
 }
 
 fn tool_of(components: [Entry]) -> Tool {
@@ -93,7 +92,7 @@ test "parts that balance each other can only be released together" {
 }
 
 fn over(grams: i128? = none, moment: MassMoment? = none, inertia: Int? = none) -> Refusal {
-  :over_ratings(Overload { grams, moment, inertia: inertia.map(n => big.Integer.from_int(n)) })
+  :over_ratings(Overload { grams, moment, inertia: inertia.map(n => Inertia.of(n)) })
 }
 
 // Returns why a pick is refused, having seen that asking says the same, and that nothing changes.

@@ -34,19 +34,68 @@ pub data Entry { grams: Grams, offset: Offset, own: OwnInertia = 0 }
 // Mass times offset along each axis, in gram-millimetres.
 pub data MassMoment { x: i128, y: i128, z: i128 }
 
-// The combined load of some entries. The inertia is about the flange's z axis, in g*mm^2. A tool's
-// and its parts' together may not fit in an i128.
-pub data Totals { grams: i128, moment: MassMoment, inertia: big.Integer }
+// An inertia about the flange's z axis, in g*mm^2. A tool's and its parts' together may not fit in
+// an i128. It isn't a big.Integer, since allocating one would double the time that a step takes.
+pub data Inertia { high: i128, low: u64 }
+
+pub spec fn Inertia.value(self) -> Int { @high * (1 << 64) + @low }
+
+pub Inertia is Shown {
+  fn text(self) -> Text { @to_big().decimal() }
+}
+
+// The combined load of some entries.
+pub data Totals { grams: i128, moment: MassMoment, inertia: Inertia }
+
+pub fn Inertia.of(number: i128) -> Inertia {
+  claim result.value() == number
+
+  Inertia { high: number >> 64, low: u64.wrap(number) }
+}
+
+// Returns none if it's too large for an Int, which a load that meets an inertia limit never is.
+pub fn Inertia.to_int(self) -> Int? {
+  claim if result is some(number) {
+    number == @value()
+  } else {
+    not -(1 << 63) <= @value() < 1 << 63
+  }
+
+  Int.of(i128(try Int.of(@high)) * (1 << 64) + @low)
+}
+
+pub fn Inertia.to_big(self) -> big.Integer {
+  claim result.value() == @value()
+
+  big.Integer.from_i128(@high).shl(64).add(big.Integer.from_i128(@low))
+}
+
+pub fn Inertia.is_within(self, limit: Limit) -> Bool {
+  claim result == (@value() <= limit)
+
+  @high < 0 or (@high == 0 and @low <= u64(limit))
+}
+
+fn Inertia.plus(self, amount: i128) -> Inertia {
+  proved require is_roomy(@high) and is_roomy(amount)
+
+  claim result.value() == @value() + amount
+
+  carried = Inertia.of(amount + @low)
+  Inertia { high: @high + carried.high, low: carried.low }
+}
 
 // An entry's inertia as the spec words it. It's kept apart from the code that it judges.
 pub spec fn inertia_of(entry: Entry) -> Int {
-  claim result >= 0
+  claim 0 <= result < 1 << 95
 
   entry.grams * (entry.offset.x * entry.offset.x + entry.offset.y * entry.offset.y) + entry.own
 }
 
 pub spec fn inertia(entries: Map<Text, Entry>) -> Int {
-  claim result >= 0
+  claim 0 <= result <= entries.size * (1 << 95) by {
+    sum_bounds(entries.entry_list(), named => inertia_of(named.value), 0, 1 << 95)
+  }
 
   entries.entry_list().sum(named => inertia_of(named.value))
 }
@@ -54,7 +103,6 @@ pub spec fn inertia(entries: Map<Text, Entry>) -> Int {
 // Returns the entry's inertia about the flange's z axis, in g*mm^2.
 pub fn Entry.inertia(self) -> i128 {
   claim result == inertia_of(self)
-  claim 0 <= result < 1 << 95
 
   @grams * (i128(@offset.x) * @offset.x + i128(@offset.y) * @offset.y) + @own
 }
@@ -115,7 +163,7 @@ pub fn Totals.of(entries: Map<Text, Entry>) -> Totals {
     about_z += entry.inertia()
   }
 
-  Totals { grams, moment: MassMoment { x, y, z }, inertia: big.Integer.from_i128(about_z) }
+  Totals { grams, moment: MassMoment { x, y, z }, inertia: Inertia.of(about_z) }
 }
 
 pub fn Totals.plus(self, entry: Entry) -> Totals {
@@ -128,7 +176,7 @@ pub fn Totals.plus(self, entry: Entry) -> Totals {
       y: @moment.y + entry.grams * entry.offset.y,
       z: @moment.z + entry.grams * entry.offset.z,
     },
-    inertia: @inertia.add(big.Integer.from_i128(entry.inertia())),
+    inertia: @inertia.plus(entry.inertia()),
   }
 }
 
@@ -142,13 +190,17 @@ pub fn Totals.minus(self, entry: Entry) -> Totals {
       y: @moment.y - entry.grams * entry.offset.y,
       z: @moment.z - entry.grams * entry.offset.z,
     },
-    inertia: @inertia.sub(big.Integer.from_i128(entry.inertia())),
+    inertia: @inertia.plus(-entry.inertia()),
   }
 }
 
 // Whether one more entry can't overflow these totals. That's so for any sum of real entries.
 pub spec fn Totals.has_headroom(self) -> Bool {
-  is_roomy(@grams) and is_roomy(@moment.x) and is_roomy(@moment.y) and is_roomy(@moment.z)
+  is_roomy(@grams)
+    and is_roomy(@moment.x)
+    and is_roomy(@moment.y)
+    and is_roomy(@moment.z)
+    and is_roomy(@inertia.high)
 }
 
 spec fn is_roomy(total: Int) -> Bool { -(1 << 126) <= total <= 1 << 126 }

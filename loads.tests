@@ -24,7 +24,7 @@ test "totals add up mass, mass times offset, and inertia" {
   expect Totals.of(Map.of_pairs([("plate", plate), ("camera", camera)])) == Totals {
     grams: 850,
     moment: MassMoment { x: -5000, y: 15_000, z: 16_000 },
-    inertia: big.Integer.from_int(1_000_000),
+    inertia: Inertia.of(1_000_000),
   }
 }
 
@@ -40,7 +40,7 @@ test "the largest inertias add up exactly, even past an i128" {
   vast = Entry { grams: 4_294_967_295, offset: corner, own: Int.max_value() }
   expect vast.inertia() == (i128(1) << 95) - 1
 
-  full = Totals { ..Totals.of(Map()), inertia: big.Integer.from_i128(i128.max_value()) }
+  full = Totals { ..Totals.of(Map()), inertia: Inertia.of(i128.max_value()) }
   expect "{full.plus(vast).inertia}" == "170141183500083312988819472512656080894"
   expect full.plus(vast).minus(vast) == full
 }
@@ -50,4 +50,11 @@ test "adding and removing one entry agrees with adding up afresh" (first: Entry,
   both = Totals.of(Map.of_pairs([("first", first), ("second", second)]))
   expect one.plus(second) == both
   expect both.minus(second) == one
+}
+
+test "an inertia reads back as the number that it was made from" (number: i128, limit: Limit) {
+  recorded = Inertia.of(number)
+  expect "{recorded}" == "{number}"
+  expect recorded.to_int() == Int.of(number)
+  expect recorded.is_within(limit) == (number <= limit)
 }

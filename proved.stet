@@ -12,7 +12,6 @@ pub fn release_undoes_pick(before: Ledger, pocket: Str, part: Entry) -> Bool {
   var ledger = copy before
   ledger.pick(pocket, part) catch _ { return ledger.totals == before.totals }
   ledger.release(pocket) catch _ { return false }
-  proof ledger.totals.inertia.equals_by_value(before.totals.inertia)
   ledger.totals == before.totals and ledger.parts == before.parts
 }
 
@@ -30,9 +29,7 @@ pub fn release_keeps_a_later_pick(
   ledger.pick(first_pocket, first)
   ledger.pick(second_pocket, second)
   ledger.release(first_pocket)
-  second_alone = before.check_pick(second_pocket, second)
-  proof ledger.totals.inertia.equals_by_value(second_alone.inertia)
-  ledger.totals == second_alone
+  ledger.totals == before.check_pick(second_pocket, second)
 }
 
 // However many steps came after the pick, a release leaves no trace of the part. `without` is any
@@ -46,7 +43,6 @@ pub fn release_leaves_no_trace(holding: Ledger, without: Ledger, pocket: Str) ->
   proof one_more_entry(holding.parts, without.parts, pocket)
   var ledger = copy holding
   ledger.release(pocket) catch _ { return false }
-  proof ledger.totals.inertia.equals_by_value(without.totals.inertia)
   ledger.totals == without.totals
 }
 
@@ -90,7 +86,6 @@ pub proof fn totals_depend_only_on_entries(a: Ledger, b: Ledger) {
 
   permutation_of_equal_maps(a.tool.components, b.tool.components)
   permutation_of_equal_maps(a.parts, b.parts)
-  a.totals.inertia.equals_by_value(b.totals.inertia)
 }
 
 // The harms that the payload and the inertia limit are there to prevent. No counterweight makes up

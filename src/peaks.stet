@@ -21,7 +21,7 @@ pub fn Peaks.note(edit self, step: Int, totals: Totals, take length: big.Nat) {
 
   @mass.note(step, Integer.from_i128(totals.grams))
   @moment.note(step, length.to_integer())
-  @inertia.note(step, totals.inertia)
+  @inertia.note(step, totals.inertia.to_big())
 }
 
 // Whether this is what `before` becomes, once a step has shown `figure`.

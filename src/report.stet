@@ -159,7 +159,10 @@ fn row(
     if refusal is some(reason) { "refused: {explain(reason, ledger)}" } else { "ok" },
   ]
 
-  if ledger.ratings.inertia is not none { cells.insert(7, ledger.totals.inertia.decimal()) }
+  if ledger.ratings.inertia is not none {
+    cells.insert(7, ledger.totals.inertia.to_big().decimal())
+  }
+
   cells
 }
 

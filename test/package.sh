@@ -42,7 +42,7 @@ fn main() {
 
   var rated = Ledger.new(limit, Ratings { payload: 15, inertia: 20_000 })
   rated.change_tool(tool)
-  Console.print("{rated.totals.inertia} of {rated.ratings.inertia else 0} g*mm^2")
+  Console.print("{rated.totals.inertia.to_int() else -1} = {rated.totals.inertia.to_big()} of {rated.ratings.inertia else 0} g*mm^2")
   own = OwnInertia.of(7) else panic("it's in range")
   rated.pick("a", Entry { ..part, own }) catch Refusal(refusal) {
     if refusal is :over_ratings(over) {
@@ -62,7 +62,7 @@ refused at y = 800
 1 of 2 held, within 500
 10 g, 300 0 0
 10 g, 300 0 0
-9000 of 20000 g*mm^2
+9000 = 9000 of 20000 g*mm^2
 refused at 20 g
 refused at 25007 g*mm^2
 END
