@@ -1,7 +1,8 @@
 // The ledger of what a robot's wrist carries.
 //
 // Each `check_` method answers whether a step is allowed, without taking it. It returns the totals
-// that the step would lead to, or fails with the Refusal that the step would fail with.
+// or the limit that the step would lead to, or fails with the Refusal that the step would fail
+// with.
 
 pub module
 
@@ -10,7 +11,8 @@ must not panic
 
 import maps
 import ./loads {
-  Entry, Inertia, Limit, MassMoment, Offset, Ratings, Totals, inertia, inertia_of, meets, within,
+  Entry, Inertia, Limit, MassMoment, Offset, Percentage, Ratings, Totals, inertia, inertia_of,
+  meets, within,
 }
 
 // A gripper: its components, such as cups, cameras and plates, and its pockets, each by name.
@@ -27,15 +29,21 @@ pub type Refusal =
   | pocket_full
   | pocket_empty
   | holding_parts  // A tool can't be changed until it's empty.
+  | load_over_new_limit(moment: MassMoment, limit: Limit)  // The present moment is too much for it.
+  | tool_over_new_limit(moment: MassMoment, limit: Limit)  // Only the empty tool's moment is.
 
 pub type Ledger {
-  pub readonly limit: Limit,
+  pub readonly limit: Limit,       // The moment's limit that's in force.
+  pub readonly full_limit: Limit,  // The one that the ledger started with.
   pub readonly ratings: Ratings,
   pub readonly tool: Tool,
+  pub readonly tool_moment: MassMoment,  // The moment when the tool is empty.
   pub readonly parts: Map<Text, Entry>,  // Each held part, by the name of its pocket.
   pub readonly totals: Totals,
 }
+  claim @limit <= @full_limit
   claim are_sums(@totals, @tool.components, @parts)
+  claim is_moment_of(@tool_moment, @tool.components)
   claim within(@totals.moment.x, @totals.moment.y, @totals.moment.z, @limit)
   claim meets(@totals.grams, @ratings.payload) and meets(@totals.inertia.value(), @ratings.inertia)
   claim can_carry(@tool, @limit, @ratings)
@@ -69,6 +77,10 @@ pub spec fn moment_z(entries: Map<Text, Entry>) -> Int {
   maps.sum(entries, entry => entry.grams * entry.offset.z)
 }
 
+pub spec fn is_moment_of(moment: MassMoment, entries: Map<Text, Entry>) -> Bool {
+  moment.x == moment_x(entries) and moment.y == moment_y(entries) and moment.z == moment_z(entries)
+}
+
 // Whether the wrist can carry this tool when it's empty.
 pub spec fn can_carry(tool: Tool, limit: Limit, ratings: Ratings) -> Bool {
   within(moment_x(tool.components), moment_y(tool.components), moment_z(tool.components), limit)
@@ -97,6 +109,21 @@ pub spec fn Ledger.can_pick(self, pocket: Str, part: Entry) -> Bool {
 // A release never adds mass or inertia, so only the moment can stand in its way.
 pub spec fn Ledger.can_release(self, pocket: Str) -> Bool {
   @parts.get(pocket) is some(part) and @has_room_for(-part.grams, part.offset)
+}
+
+// That share of the full limit, rounded down.
+pub spec fn Ledger.limit_at(self, share: Percentage) -> Limit {
+  claim 100 * result <= share * @full_limit < 100 * (result + 1)
+
+  @full_limit * share / 100
+}
+
+pub spec fn Ledger.is_within(self, limit: Limit) -> Bool {
+  within(@totals.moment.x, @totals.moment.y, @totals.moment.z, limit)
+}
+
+pub spec fn Ledger.can_change_limit(self, share: Percentage) -> Bool {
+  @is_within(@limit_at(share)) and can_carry(@tool, @limit_at(share), @ratings)
 }
 
 // Whether `moment` is what the wrist would bear with `grams` more at `offset`.
@@ -162,8 +189,19 @@ pub spec fn Ledger.explains_release(self, refusal: Refusal, pocket: Str) -> Bool
   refusal is :over_limit(moment) and @would_bear(moment, -part.grams, part.offset)
 }
 
+pub spec fn Ledger.explains_limit_change(self, refusal: Refusal, share: Percentage) -> Bool {
+  limit = @limit_at(share)
+  if not @is_within(limit) {
+    return refusal == :load_over_new_limit(@totals.moment, limit)
+  }
+
+  refusal is :tool_over_new_limit(moment, named)
+    and is_moment_of(moment, @tool.components)
+    and named == limit
+}
+
 pub spec fn Ledger.is_rated_like(self, other: Ledger) -> Bool {
-  @limit == other.limit and @ratings == other.ratings
+  @limit == other.limit and @full_limit == other.full_limit and @ratings == other.ratings
 }
 
 // Whether everything but one pocket's part and the totals is as it was `before`.
@@ -173,12 +211,31 @@ pub spec fn Ledger.differs_only_at(self, pocket: Str, before: Ledger) -> Bool {
   }
 }
 
+// Whether everything but the limit in force is as it was `before`.
+pub spec fn Ledger.differs_only_in_limit(self, before: Ledger) -> Bool {
+  @full_limit == before.full_limit
+    and @ratings == before.ratings
+    and identical(@tool, before.tool)
+    and identical(@parts, before.parts)
+    and @totals == before.totals
+}
+
 // Starts with a bare flange. `limit` is on the moment's length, in gram-millimetres.
 pub fn Ledger.new(limit: Limit, ratings: Ratings = Ratings {}) -> Ledger {
-  claim result.limit == limit and result.ratings == ratings and result.parts.is_empty()
+  claim result.limit == limit and result.full_limit == limit
+  claim result.ratings == ratings and result.parts.is_empty()
   claim result.tool.components.is_empty() and result.tool.pockets.is_empty()
 
-  Ledger { limit, ratings, tool: Tool {}, parts: Map(), totals: Totals.of(Map()) }
+  totals = Totals.of(Map())
+  Ledger {
+    limit,
+    full_limit: limit,
+    ratings,
+    tool: Tool {},
+    tool_moment: totals.moment,
+    parts: Map(),
+    totals,
+  }
 }
 
 pub fn Ledger.check_tool_change(self, tool: Tool) -> Totals fails Refusal {
@@ -201,6 +258,7 @@ pub fn Ledger.change_tool(edit self, tool: Tool) fails Refusal {
 
   @totals = @check_tool_change(tool)
   @tool = tool
+  @tool_moment = @totals.moment
 }
 
 pub fn Ledger.check_pick(self, pocket: Str, part: Entry) -> Totals fails Refusal {
@@ -257,6 +315,32 @@ pub fn Ledger.release_all(edit self) {
 
   @totals = Totals.of(@tool.components)
   @parts.clear()
+}
+
+pub fn Ledger.check_limit_change(self, share: Percentage) -> Limit fails Refusal {
+  claim succeeds == @can_change_limit(share)
+  claim if fails refusal { @explains_limit_change(refusal, share) }
+  claim if succeeds { result == @limit_at(share) }
+
+  limit = Int(i128(@full_limit) * share / 100)
+  if not @totals.moment.is_within(limit) { fail :load_over_new_limit(@totals.moment, limit) }
+
+  // The parts may be balancing the tool, and `release_all` has to stay safe without them.
+  if not @tool_moment.is_within(limit) { fail :tool_over_new_limit(@tool_moment, limit) }
+  limit
+}
+
+// Puts that share of the full limit in force, rounded down, until the next such change. That's
+// refused if the load would be past it, either as it is or with the tool empty.
+pub fn Ledger.change_limit(edit self, share: Percentage) fails Refusal {
+  claim succeeds == (old self).can_change_limit(share)
+  claim if fails refusal { @explains_limit_change(refusal, share) }
+  claim if fails { identical(self, old self) }
+  claim if succeeds {
+    @limit == (old self).limit_at(share) and @differs_only_in_limit(old self)
+  }
+
+  @limit = @check_limit_change(share)
 }
 
 fn Ledger.unless_overloaded(self, take totals: Totals) -> Totals fails Refusal {

@@ -142,3 +142,65 @@ test "zero is a real rating, and an empty tool has to meet it" {
   expect ledger.change_tool(tool) fails refusal
   expect ledger == Ledger.new(0, ratings)
 }
+
+test "a share is of the full limit, and is rounded down" {
+  (full, share, limit) = each(
+    (1999, 50, 999),
+    (1999, 100, 1999),
+    (1999, 0, 0),
+    (Int.max_value(), 99, 9_131_138_316_486_228_048),
+    (Int.max_value(), 100, Int.max_value()),
+  )
+
+  var ledger = gripper(full)
+  ledger.change_limit(10)
+  expect ledger.check_limit_change(share) == limit
+  ledger.change_limit(share)
+  expect ledger.limit == limit and ledger.full_limit == full
+}
+
+test "a lowered limit judges tool changes, picks and releases, and outlasts them" {
+  var ledger = gripper(1000)
+  ledger.change_limit(50)
+  expect ledger.change_tool(tool_of([at(1, 501)])) fails :over_limit(MassMoment { x: 501, .. })
+  ledger.change_tool(tool_of([]))
+  expect ledger.pick("a", at(1, 501)) fails :over_limit(MassMoment { x: 501, .. })
+  ledger.pick("a", at(1, 500))
+  ledger.pick("b", at(1, -501))
+  expect ledger.release("a") fails :over_limit(MassMoment { x: -501, .. })
+  ledger.release_all()
+  expect ledger.limit == 500
+}
+
+test "a new limit may reach the present moment, but not go under it" {
+  var ledger = gripper(1000)
+  ledger.pick("a", at(10, 30, 40))
+  ledger.change_limit(50)
+
+  before = copy ledger
+  refusal = Refusal.load_over_new_limit(MassMoment { x: 300, y: 400, z: 0 }, 490)
+  expect ledger.check_limit_change(49) fails refusal
+  expect ledger.change_limit(49) fails refusal
+  expect ledger == before
+}
+
+test "a new limit can't go under the empty tool's moment, even while a part balances it" {
+  var ledger = Ledger.new(1000)
+  ledger.change_tool(tool_of([at(10, 60)]))
+  ledger.pick("a", at(10, -50))
+
+  before = copy ledger
+  expect ledger.change_limit(59) fails :tool_over_new_limit(MassMoment { x: 600, .. }, 590)
+  expect ledger.change_limit(9) fails :load_over_new_limit(MassMoment { x: 100, .. }, 90)
+  expect ledger == before
+
+  ledger.change_limit(60)
+  ledger.release_all()
+  expect ledger.totals.moment.is_within(ledger.limit)
+}
+
+test "the payload and the inertia limit aren't lowered" {
+  var ledger = gripper(1000, Ratings { payload: 150, inertia: 2000 })
+  ledger.change_limit(0)
+  expect refusal_of(ledger, Entry { ..at(50, 0), own: 2000 }) is none
+}

@@ -16,6 +16,9 @@ pub type Millimetres = Int where -(1 << 31) <= it < 1 << 31
 // The most that the wrist may bear of something: the moment's length, the mass or the inertia.
 pub type Limit = Int where it >= 0
 
+// A share of the moment's limit.
+pub type Percentage = Int where 0 <= it <= 100
+
 // The ratings that a wrist may have besides its moment's limit. One that's none isn't judged.
 pub data Ratings {
   payload: Limit? = none,  // In grams, tool included.

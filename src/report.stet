@@ -189,6 +189,9 @@ fn explain(refusal: Refusal, ledger: Ledger) -> Text {
     :pocket_full => "that pocket already holds a part"
     :pocket_empty => "that pocket is empty"
     :holding_parts => "the tool still holds parts"
+    :load_over_new_limit(moment, limit) => excess("moment", length(moment), limit)
+    :tool_over_new_limit(moment, limit) =>
+      excess("moment", length(moment), limit) + ", with the tool empty"
   }
 }
 
