@@ -1,7 +1,7 @@
 // Reads the command's files. Each line is a few words. A word that begins with # starts a comment.
 
 import ledger { Tool }
-import ledger/loads { Entry, Grams, Limit, Millimetres, Offset, OwnInertia, Ratings }
+import ledger/loads { Entry, Grams, Limit, Millimetres, Offset, OwnInertia, Percentage, Ratings }
 import ./input_rules as rules
 
 // The tools are in the file's order, and the first is on the wrist at the start.
@@ -13,6 +13,7 @@ pub type Step =
   | release(pocket: Text)
   | release_all
   | change(tool: Text)
+  | limit(share: Percentage)
 
 // Whether the layout has any tool that the step names.
 pub spec fn Step.names_known_tools(self, layout: Layout) -> Bool {
@@ -28,7 +29,7 @@ pub table Problem    | message: Str {
   repeated_tool      | "there's already a tool with that name"
   repeated_component | "this tool already has a component with that name"
   repeated_pocket    | "this tool already has a pocket with that name"
-  bad_step           | "expected `pick POCKET GRAMS at X Y Z [own N]`, `release POCKET`, `release-all` or `change TOOL`"
+  bad_step           | "expected `pick POCKET GRAMS at X Y Z [own N]`, `release POCKET`, `release-all`, `change TOOL` or `limit N%`"
   unknown_tool       | "the layout has no tool with that name"
   bad_limit          | "the limit must be a whole number of gram-millimetres, from 0 to 9223372036854775807"
   bad_payload        | "the payload must be a whole number of grams, from 0 to 9223372036854775807"
@@ -36,6 +37,7 @@ pub table Problem    | message: Str {
   bad_mass           | "a mass must be a whole number of grams, from 0 to 4294967295"
   bad_offset         | "an offset must be a whole number of millimetres, from -2147483648 to 2147483647"
   bad_own            | "`own` must be a whole number of g*mm^2, from 0 to 9223372036854775807"
+  bad_percentage     | "a sequence's limit must be a whole number from 0 to 100, with `%` joined to it"
   break_in_comment   | "a comment goes on after a line break, but a line has to end with LF or CR LF"
 }
 
@@ -226,6 +228,7 @@ fn parse_step(words: [Str], layout: Layout) -> Step fails Problem {
     ["release", pocket] => :release(pocket)
     ["release-all"] => :release_all
     ["change", tool] => if layout.tools.has(tool) { :change(tool) } else { fail :unknown_tool }
+    ["limit", word] => :limit(parse_percentage(word))
     else => fail :bad_step
   }
 }
@@ -260,4 +263,10 @@ fn parse_millimetres(word: Str) -> Millimetres fails Problem {
 fn parse_own(word: Str) -> OwnInertia fails Problem {
   number = word.to_int() else fail :bad_own
   OwnInertia.of(number) else fail :bad_own
+}
+
+fn parse_percentage(word: Str) -> Percentage fails Problem {
+  digits = word.strip_suffix("%") else fail :bad_percentage
+  number = digits.to_int() else fail :bad_percentage
+  Percentage.of(number) else fail :bad_percentage
 }

@@ -287,3 +287,27 @@ test "a rating comes once, between the limit and the first tool" {
   expect parse_layout(layout.replace("@", rating)) fails BadLine { number, problem }
   expect sequence(rating) fails BadLine { number: 1, problem: :bad_step }
 }
+
+test "each percentage reads back, with or without a sign or leading zeros" {
+  share = Percentage(each(0..=100))
+  expect sequence("limit {each("", "+", "00")}{share}% # fast") == [:limit(share)]
+}
+
+test "a sequence's limit is a whole number from 0 to 100, with % joined to it" {
+  word = each(bad_numbers.map(number => number + "%") + ["101%", "60", "%", "%60", "60%%", "60%#2"])
+  expect sequence("limit {word}") fails BadLine { number: 1, problem: :bad_percentage }
+  expect sequence(
+    each("limit", "limit 60 %", "limit 60% 5", "limit60%", "Limit 60%")
+  ) fails BadLine { number: 1, problem: :bad_step }
+}
+
+test "a percentage in a layout makes a bad line" {
+  (layout, number, problem) = each(
+    ("limit 60%\ntool t", 1, Problem.bad_limit),
+    ("limit 5\npayload 60%\ntool t", 2, Problem.bad_payload),
+    ("limit 5\nlimit 60%\ntool t", 2, Problem.no_tool),
+    ("limit 5\ntool t\nlimit 60%", 3, Problem.bad_layout_line),
+  )
+
+  expect parse_layout(layout) fails BadLine { number, problem }
+}

@@ -69,6 +69,11 @@ pub spec fn spells_entry(words: Words, entry: Entry) -> Bool {
     and parsed_int(words[4]) == entry.offset.z
 }
 
+// Whether this word is the number with one % joined to its end.
+spec fn spells_percentage(word: [u8], number: Int) -> Bool {
+  word.ends_with("%") and parsed_int(word[..word.size - 1]) == number
+}
+
 pub spec fn spells_step(words: Words, step: Step, layout: Layout) -> Bool {
   opaque
 
@@ -81,6 +86,7 @@ pub spec fn spells_step(words: Words, step: Step, layout: Layout) -> Bool {
     :release_all => words.size == 1 and words[0] == "release-all"
     :change(tool) =>
       words.size == 2 and words[0] == "change" and words[1] == tool and layout.tools.has(tool)
+    :limit(share) => words.size == 2 and words[0] == "limit" and spells_percentage(words[1], share)
   }
 }
 

@@ -15,7 +15,7 @@ import ./report
 // Reports the wrist's load after each step of a pick sequence.
 data Options {
   layout: cli.File,    // the wrist's ratings, and each tool's components and pockets
-  sequence: cli.File,  // the picks, releases and tool changes, one on each line
+  sequence: cli.File,  // the picks, releases, tool changes and limits, one on each line
 }
 
 Options is cli.Cli { layout as "LAYOUT", sequence as "SEQUENCE" }

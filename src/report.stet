@@ -124,6 +124,7 @@ fn take_step(edit ledger: Ledger, step: Step, layout: Layout) fails Refusal {
     :release(pocket) => ledger.release(pocket)
     :release_all => ledger.release_all()
     :change(name) => ledger.change_tool(layout.tools[name])
+    :limit(share) => ledger.change_limit(share)
   }
 }
 
@@ -178,6 +179,7 @@ fn describe(step: Step) -> Text {
     :release(pocket) => "release {pocket}"
     :release_all => "release-all"
     :change(tool) => "change {tool}"
+    :limit(share) => "limit {share}%"
   }
 }
 

@@ -124,6 +124,32 @@ test "moments that round up to the same number tie, so the first is the peak" {
   expect report.text.ends_with("Peak moment: 5 at step 1, 100% of 5.\n")
 }
 
+test "a limit that `release-all` would pass is refused, and the reason says why" {
+  report = report_of(
+    "limit 1000\ntool t\ncomponent camera 10 at 60 0 0\npocket a",
+    """
+      pick a 10 at -50 0 0
+      limit 9%
+      limit 59%
+      limit +060%
+      release-all
+      """,
+  )
+
+  expect report.has_refusal
+  expect report.text == """
+    Masses are in g and moments in g*mm. The wrist's limit is 1000.
+    #  step         mass    x  y  z  moment  result
+    0  change t       10  600  0  0     600  ok
+    1  pick a         20  100  0  0     100  ok
+    2  limit 9%       20  100  0  0     100  refused: the moment would be 100, which is over 90
+    3  limit 59%      20  100  0  0     100  refused: the moment would be 600, which is over 590, with the tool empty
+    4  limit 60%      20  100  0  0     100  ok
+    5  release-all    10  600  0  0     600  ok
+
+    """
+}
+
 fn expect_plain_report(cell: plain.Cell) {
   report = report_of(cell.layout_file(), cell.sequence_file())
   expected = cell.expected_lines()

@@ -27,6 +27,7 @@ pub spec fn are_followed(
 
 pub spec fn is_bare(ledger: Ledger, layout: Layout) -> Bool {
   ledger.limit == layout.limit
+    and ledger.full_limit == layout.limit
     and ledger.ratings == layout.ratings
     and ledger.parts.is_empty()
     and ledger.tool.components.is_empty()
@@ -42,6 +43,7 @@ pub spec fn allows(before: Ledger, step: Step, layout: Layout) -> Bool {
       tool = layout.tools.get(name) else return false
       before.parts.is_empty() and can_carry(tool, before.limit, before.ratings)
     }
+    :limit(share) => before.can_change_limit(share)
   }
 }
 
@@ -55,6 +57,7 @@ pub spec fn leads_to(before: Ledger, step: Step, layout: Layout, after: Ledger) 
     :release(pocket) => not after.parts.has(pocket) and after.differs_only_at(pocket, before)
     :release_all => carries_only(after, before.tool, before)
     :change(name) => layout.tools.get(name) is some(tool) and carries_only(after, tool, before)
+    :limit(share) => after.limit == before.limit_at(share) and after.differs_only_in_limit(before)
   }
 }
 
@@ -101,6 +104,7 @@ spec fn names(cell: Str, step: Step) -> Bool {
     :release(pocket) => cell == "release " + pocket
     :release_all => cell == "release-all"
     :change(tool) => cell == "change " + tool
+    :limit(share) => cell == "limit " + signed_decimal(share) + "%"
   }
 }
 
