@@ -23,7 +23,8 @@ pub type Small = Int where -3 <= it <= 3
 pub type Few = Int where 0 <= it <= 3
 pub data Load { grams: Few, x: Small, y: Small = 0, z: Small = 0, own: Few? = none }
 pub data Tool { components: List<Load> where it.size <= 3, missing_pocket: Name? = none }
-pub type Step = pick(Name, Load) | release(Name) | release_all | change(Name) | again
+pub type Share = Int where 0 <= it <= 100
+pub type Step = pick(Name, Load) | release(Name) | release_all | change(Name) | limit(Share) | again
 
 // Ways to write a file that mustn't change what it means.
 pub table Style | between_words: Str | between_lines: Str {
@@ -75,6 +76,7 @@ fn Step.title(self) -> Text {
     :release(pocket) => "release {pocket.word}"
     :release_all => "release-all"
     :change(tool) => "change {tool.word}"
+    :limit(share) => "limit {share}%"
     :again => panic("it was replaced")
   }
 }
@@ -111,7 +113,7 @@ pub fn Cell.sequence_file(self) -> Text {
   }))
 }
 
-type Wrist { tool: Tool? = none, held: List<(Name, Load)> = [] }
+type Wrist { tool: Tool? = none, held: List<(Name, Load)> = [], share: Share = 100 }
 type Impossible { reason: Text }
 
 // What the wrist would carry after the step, whatever the ratings.
@@ -136,8 +138,9 @@ fn Wrist.after(self, step: Step, cell: Cell) -> Wrist fails Impossible {
     :release_all => Wrist { ..self, held: [] }
     :change(name) => {
       if not @held.is_empty() { fail Impossible { reason: "the tool still holds parts" } }
-      Wrist { tool: cell.tools[Int(name)] }
+      Wrist { ..self, tool: cell.tools[Int(name)] }
     }
+    :limit(share) => Wrist { ..self, share }
     :again => panic("it was replaced")
   }
 }
@@ -175,12 +178,12 @@ pub fn length(x: i128, y: i128, z: i128) -> i128 {
 
 type Reading { name: Text, figure: i128, rating: Int }
 
-// The load's figure for each thing that's rated.
-fn Wrist.readings(self, cell: Cell) -> List<Reading> {
+// The load's figure for each thing that's rated, with that share of the moment's limit.
+fn Wrist.readings(self, cell: Cell, share: Share) -> List<Reading> {
   [grams, x, y, z, inertia] = @sums(cell.units)
   all: List<(Text, i128, Int?)> = [
     ("mass", grams, cell.wrist_payload()),
-    ("moment", length(x, y, z), cell.wrist_limit()),
+    ("moment", length(x, y, z), Int(i128(cell.wrist_limit()) * share / 100)),
     ("inertia", inertia, cell.wrist_inertia()),
   ]
 
@@ -197,15 +200,21 @@ fn peak_line(column: [Reading]) -> Text {
   "Peak {column[step].name}: {peak} at step {step}, {percent}% of {rating}."
 }
 
+// Words each rating that the load passes, if there's any.
+fn Wrist.excesses(self, cell: Cell) -> Text? {
+  passed = @readings(cell, @share).filter(reading => reading.figure > reading.rating)
+  if passed.is_empty() { return none }
+  passed
+    .map(over => "the {over.name} would be {over.figure}, which is over {over.rating}")
+    .join("; ")
+}
+
 fn Wrist.take_step(edit self, step: Step, cell: Cell) -> Text {
   next = @after(step, cell) catch impossible { return "refused: {impossible.reason}" }
-  passed = next.readings(cell).filter(reading => reading.figure > reading.rating)
-  if not passed.is_empty() {
-    return "refused: "
-      + passed
-        .map(over => "the {over.name} would be {over.figure}, which is over {over.rating}")
-        .join("; ")
-  }
+  if next.excesses(cell) is some(reason) { return "refused: {reason}" }
+
+  emptied = Wrist { ..next, held: [] }
+  if emptied.excesses(cell) is some(reason) { return "refused: {reason}, with the tool empty" }
 
   self = next
   "ok"
@@ -230,7 +239,7 @@ pub fn Cell.expected_lines(self) -> List<Text> {
     [grams, x, y, z, inertia] = wrist.sums(@units)
     ending = if @inertia is none { outcome } else { "{inertia} {outcome}" }
     lines.push("{number} {step.title()} {grams} {x} {y} {z} {length(x, y, z)} {ending}")
-    history.push(wrist.readings(self))
+    history.push(wrist.readings(self, share: 100))
   }
 
   if @payload is not none or @inertia is not none {

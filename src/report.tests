@@ -192,3 +192,29 @@ test "every short sequence agrees with the plain version" {
     inertia: each(12, 13),
   })
 }
+
+// The first tool's moment is 4 of the 8 allowed, and one part balances it exactly.
+test "every short sequence of limits and loads agrees with the plain version" {
+  menu: List<plain.Step> = [
+    :limit(49),
+    :limit(50),
+    :limit(100),
+    :pick(:lower, plain.Load { grams: 2, x: -2 }),
+    :pick(:upper, plain.Load { grams: 1, x: 1 }),
+    :release(:lower),
+    :release_all,
+    :change(:upper),
+  ]
+
+  bare = plain.Tool { components: [] }
+  tools = [
+    plain.Tool { components: [plain.Load { grams: 2, x: 2 }] },
+    plain.Tool { components: [plain.Load { grams: 2, x: 3 }] },
+    bare,
+    bare,
+  ]
+
+  steps = [each(menu), each(menu), each(menu)]
+  expect_plain_report(plain.Cell { limit: 8, tools, steps })
+  expect_plain_report(plain.Cell { limit: 8, tools, steps, payload: 2 })
+}
