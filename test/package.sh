@@ -10,7 +10,9 @@ stet add "$library" cell/ledger
 # Every type, call and field that README.md offers can be reached from there.
 cat > src/main.stet <<'END'
 import cell/ledger { Ledger, Refusal, Tool }
-import cell/ledger/loads { Entry, Grams, Limit, Millimetres, Offset, OwnInertia, Ratings, Totals }
+import cell/ledger/loads {
+  Entry, Grams, Limit, Millimetres, Offset, OwnInertia, Percentage, Ratings, Totals,
+}
 
 fn show(totals: Totals) {
   Console.print("{totals.grams} g, {totals.moment.x} {totals.moment.y} {totals.moment.z}")
@@ -51,6 +53,19 @@ fn main() {
       if over.inertia is some(figure) { Console.print("refused at {figure} g*mm^2") }
     }
   }
+
+  share = Percentage.of(60) else panic("it's in range")
+  Console.print("{share}% would be {wrist.check_limit_change(share)}")
+  wrist.change_limit(share)
+  Console.print("within {wrist.limit} of {wrist.full_limit}, and {wrist.tool_moment.x} when empty")
+  wrist.change_limit(50) catch Refusal(refusal) {
+    if refusal is :load_over_new_limit(moment, most) { Console.print("{moment.x} is over {most}") }
+  }
+
+  wrist.pick("a", Entry { grams, offset: Offset { x: -30, y: 0, z: 0 } })
+  wrist.change_limit(50) catch Refusal(refusal) {
+    if refusal is :tool_over_new_limit(moment, most) { Console.print("{moment.x} when empty is over {most}") }
+  }
 }
 END
 
@@ -65,4 +80,8 @@ refused at y = 800
 9000 = 9000 of 20000 g*mm^2
 refused at 20 g
 refused at 25007 g*mm^2
+60% would be 300
+within 300 of 500, and 300 when empty
+300 is over 250
+300 when empty is over 250
 END

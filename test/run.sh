@@ -68,6 +68,14 @@ expect_text last '200001 release p0 429496729500000 0 0 0 0 refused: that pocket
 expect_exit 1 "$PROGRAM" rated sequence
 expect_text out 'refused: the inertia would be 19807040605507654314838982655, which is over 9223372036854775807'
 
+# The same gripper tries a lower limit after each pick, which is only allowed while its parts balance.
+awk '/^pick/ { print "limit 100%\n" $0 "\nlimit 99%" }' sequence > shares
+expect_exit 1 "$PROGRAM" layout shares
+grep -c 'refused: the moment would be 9223372030412324865, which is over 9131138316486228048$' out > count
+expect_text count 50000
+tail -n 1 out | tr -s ' ' > last
+expect_text last '300000 limit 99% 858993459000000 0 0 0 0 ok'
+
 # A huge load that reaches its payload and its inertia limit exactly, and then gives it all back.
 awk 'BEGIN {
   print "limit 9223372036854775807\npayload 429496729500000\ninertia 9223372036854700000\ntool huge"
