@@ -3,7 +3,7 @@
 must be proved
 
 import ./ledger { Ledger, mass, moment_x, moment_y, moment_z }
-import ./loads { Entry, Offset, inertia, inertia_of }
+import ./loads { Entry, Offset, Percentage, inertia, inertia_of, within }
 
 // The part that was just picked can always be released, and the ledger is then as it was.
 pub fn release_undoes_pick(before: Ledger, pocket: Str, part: Entry) -> Bool {
@@ -44,6 +44,30 @@ pub fn release_leaves_no_trace(holding: Ledger, without: Ledger, pocket: Str) ->
   var ledger = copy holding
   ledger.release(pocket) catch _ { return false }
   ledger.totals == without.totals
+}
+
+// Shares don't compound, and the full limit can always be brought back.
+pub fn full_limit_comes_back(before: Ledger, share: Percentage) -> Bool {
+  claim result
+
+  var ledger = copy before
+  ledger.change_limit(share) catch _ {}
+  ledger.change_limit(100) catch _ { return false }
+  ledger.limit == before.full_limit
+}
+
+// The harm that a lowered limit is there to prevent. Once a share is allowed, letting go of every
+// part can't put more than that share on the wrist, even if the parts were balancing the tool.
+pub fn emptying_keeps_to_the_share(before: Ledger, share: Percentage) -> Ledger {
+  claim if succeeds {
+    moment = result.totals.moment
+    within(100 * moment.x, 100 * moment.y, 100 * moment.z, share * before.full_limit)
+  }
+
+  var ledger = copy before
+  ledger.change_limit(share)
+  ledger.release_all()
+  ledger
 }
 
 // The sums of two maps that differ in one entry differ by that entry's share.

@@ -72,6 +72,7 @@ fn tabulate(layout: Layout, steps: [Step]) -> Table {
   claim result.rows.size == steps.size + 1 and ledgers.size == steps.size + 1
   claim is_bare(ledgers[0], layout)
   claim are_followed(layout, steps, steps.size, ledgers, result.rows)
+  claim every ledger in ledgers { ledger.limit <= layout.limit }
   claim result.has_refusal == any at, step in steps { not allows(ledgers[at], step, layout) }
   claim if has_peaks(layout.ratings) { are_peaks(result.peaks, result.rows, layout.ratings) }
 
@@ -82,6 +83,7 @@ fn tabulate(layout: Layout, steps: [Step]) -> Table {
   for number, step in steps {
     invariant rows.size == number + 1 and history.size == number + 1
     invariant is_bare(history[0], layout) and identical(history[number], ledger)
+    invariant every past in history { past.full_limit == layout.limit }
     invariant if has_peaks(layout.ratings) { are_peaks(peaks, rows, layout.ratings) }
 
     var refusal: Refusal? = none
