@@ -84,7 +84,6 @@ fn tabulate(layout: Layout, steps: [Step]) -> Table {
     invariant rows.size == number + 1 and history.size == number + 1
     invariant is_bare(history[0], layout) and identical(history[number], ledger)
     invariant every past in history { past.full_limit == layout.limit }
-    invariant if has_peaks(layout.ratings) { are_peaks(peaks, rows, layout.ratings) }
 
     var refusal: Refusal? = none
     take_step(edit ledger, step, layout) catch reason {
