@@ -85,3 +85,27 @@ within 300 of 500, and 300 when empty
 300 is over 250
 300 when empty is over 250
 END
+
+# Callers copy the example, so it has to run as it is, and refuse a name that's listed twice.
+run_example() {
+  sed -e 's|^import ledger|import cell/ledger|' -e "$1" "$library/demo/library.stet" > src/main.stet
+  stet run src/main.stet
+}
+
+run_example '' > printed
+diff - printed <<'END'
+the wrist would carry 2100 g
+after the release it carries 600 g
+END
+
+expect_repeat_refused() {
+  if run_example "$2" > printed 2> error; then
+    echo "the example allowed a second $1: $(cat printed)"
+    exit 1
+  fi
+
+  grep -qF -- "$1" error || { echo "expected $1 in the error, but got: $(cat error)"; exit 1; }
+}
+
+expect_repeat_refused 'component("plate")' 's|("plate", plate)|&, &|'
+expect_repeat_refused 'pocket("left")' 's|\["left"\]|["left", "left"]|'
