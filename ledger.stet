@@ -18,6 +18,38 @@ import ./loads {
 // A gripper: its components, such as cups, cameras and plates, and its pockets, each by name.
 pub data Tool { components: Map<Text, Entry> = Map(), pockets: Set<Text> = Set() }
 
+// A name that's listed twice among a tool's components, or among its pockets.
+pub type RepeatedName = component(Text) | pocket(Text)
+
+// Builds a tool from all that's listed. A component and a pocket may share a name.
+pub fn Tool.new(components: [(Text, Entry)], pockets: [Text]) -> Tool fails RepeatedName {
+  claim succeeds
+    == (components.all_distinct(named => named.0) and pockets.all_distinct(name => name))
+  claim if fails repeated {
+    match repeated {
+      :component(name) => components.count(named => named.0 == name) > 1
+      :pocket(name) => pockets.count(listed => listed == name) > 1
+    }
+  }
+
+  // Nothing that's listed is dropped or changed, and nothing is added.
+  claim if succeeds {
+    result.components.size == components.size
+      and every named in components { result.components.get(named.0) == named.1 }
+  }
+
+  claim if succeeds {
+    result.pockets.size == pockets.size and every name in pockets { result.pockets.has(name) }
+  }
+
+  // The harm that a lost component does is a tool that looks lighter than it is.
+  claim if succeeds {
+    mass(result.components) == components.sum(named => named.1.grams)
+  }
+
+  Tool { components: Map.of_pairs(components), pockets: Set.of(pockets) }
+}
+
 // The figure that a step would have caused for each rating that it would pass, and none for the
 // rest.
 pub data Overload { grams: i128?, moment: MassMoment?, inertia: Inertia? }

@@ -7,10 +7,7 @@ fn main() {
   casting = Entry { grams: 1500, offset: Offset { x: -120, y: 0, z: 140 } }
 
   var wrist = Ledger.new(600_000)
-  wrist.change_tool(Tool {
-    components: Map.of_pairs([("plate", plate)]),
-    pockets: Set.of(["left"]),
-  })
+  wrist.change_tool(Tool.new(components: [("plate", plate)], pockets: ["left"]))
 
   planned = wrist.check_pick("left", casting) catch refusal {
     Console.print("refused: {refusal}")
