@@ -16,6 +16,7 @@
 10. The recorded inertia is the exact sum of the entries' inertias, so removing a part takes away exactly what it added. An entry's inertia is mass × (x² + y²), plus its `own`.
 11. Each step is judged by the limit that's in force when it's taken.
 12. The limit in force is never more than the layout's.
+13. A tool that's built as the example and README.md show counts every component that's listed, or is refused.
 
 ## Other rules
 - A mass is 0 to 2^32 − 1 g, an offset is −2^31 to 2^31 − 1 mm, and the limit, the payload, the inertia limit and an `own` are each 0 to 2^63 − 1. A fraction is an error, and is never rounded.
@@ -28,6 +29,7 @@
 - The report has an `inertia` column only if inertia is rated, and peak lines only if the payload or inertia is. A peak is the greatest number in its column, at the first row that shows it, so moments that round up to the same number tie. Its percentage is rounded up, and is 0 where the rating is 0.
 - A tool is judged as a whole, so the order of its components doesn't matter. It has to meet every rating while it's empty.
 - A layout can't repeat a tool's name, or a component's or a pocket's name within one tool. Names are case-sensitive.
+- Where several names are repeated, `Tool.new` gives the first repeat among the components, or failing that, among the pockets.
 - A blank is a space, a tab, a form feed or a CR. Any other character is part of its word, so a `#` after a no-break space doesn't start a comment.
 - A line ends with LF or CR LF. A comment that goes on after any other line break (a lone CR, a vertical tab, a form feed, U+0085, U+2028 or U+2029) makes a bad line, since it could hide a component or a step.
 - There's no `end` line. A file that was cut short is read as it stands, and an empty sequence checks only the first tool.

@@ -16,10 +16,20 @@ import ./loads {
 }
 
 // A gripper: its components, such as cups, cameras and plates, and its pockets, each by name.
+// Build one with `Tool.new`, since a Map or a Set of your own drops a repeated name silently.
 pub data Tool { components: Map<Text, Entry> = Map(), pockets: Set<Text> = Set() }
 
 // A name that's listed twice among a tool's components, or among its pockets.
 pub type RepeatedName = component(Text) | pocket(Text)
+
+pub RepeatedName is Shown {
+  fn text(self) -> Text {
+    match self {
+      :component(name) => "the tool has a second component named {name}"
+      :pocket(name) => "the tool has a second pocket named {name}"
+    }
+  }
+}
 
 // Builds a tool from all that's listed. A component and a pocket may share a name.
 pub fn Tool.new(components: [(Text, Entry)], pockets: [Text]) -> Tool fails RepeatedName {
@@ -47,7 +57,23 @@ pub fn Tool.new(components: [(Text, Entry)], pockets: [Text]) -> Tool fails Repe
     mass(result.components) == components.sum(named => named.1.grams)
   }
 
-  Tool { components: Map.of_pairs(components), pockets: Set.of(pockets) }
+  var tool = Tool {}
+  for at, (name, entry) in components {
+    invariant every key, _ in tool.components {
+      any i in 0..at { components[i].0 == key }
+    }
+
+    if tool.components.has(name) { fail :component(name) }
+    tool.components[name] = entry
+  }
+
+  for at, name in pockets {
+    invariant every key in tool.pockets { pockets[..at].count(listed => listed == key) > 0 }
+
+    if not tool.pockets.add(name) { fail :pocket(name) }
+  }
+
+  tool
 }
 
 // The figure that a step would have caused for each rating that it would pass, and none for the

@@ -14,6 +14,29 @@ fn tool_of(components: [Entry]) -> Tool {
   tool
 }
 
+test "a second cup is counted, or is refused by its name" {
+  cup = at(8, 0, 0, 100)
+  expect Tool.new([("cup", cup), ("cup", cup)], []) fails :component("cup")
+
+  tool = Tool.new([("cup", cup), ("Cup", cup)], [])
+  expect Ledger.new(1000).check_tool_change(tool) fails :over_limit(MassMoment { z: 1600, .. })
+}
+
+test "the first repeated name is given, and a component's comes before a pocket's" {
+  cups: List<(Text, Entry)> = ["a", "b", "c", "b", "a"].map(name => (name, at(8, 0)))
+  pockets: List<Text> = ["p", "q", "r", "q", "p"]
+  expect Tool.new(cups, pockets) fails :component("b")
+  expect Tool.new(cups[..3], pockets) fails :pocket("q")
+}
+
+test "distinct names give the same tool as a Map and a Set do" (cup: Entry, plate: Entry) {
+  expect Tool.new([], []) == Tool {}
+  expect Tool.new([("cup", cup), ("plate", plate)], ["cup", "left"]) == Tool {
+    components: Map.of_pairs([("cup", cup), ("plate", plate)]),
+    pockets: Set.of(["cup", "left"]),
+  }
+}
+
 test "a tool change replaces the old tool's load" {
   var ledger = Ledger.new(1000)
   expect ledger.totals == totals(0, 0)

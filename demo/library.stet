@@ -6,8 +6,11 @@ fn main() {
   plate = Entry { grams: 600, offset: Offset { x: 0, y: 0, z: 10 } }
   casting = Entry { grams: 1500, offset: Offset { x: -120, y: 0, z: 140 } }
 
+  // This fails if a component's or a pocket's name is repeated, and says which.
+  gripper = Tool.new(components: [("plate", plate)], pockets: ["left"])
+
   var wrist = Ledger.new(600_000)
-  wrist.change_tool(Tool.new(components: [("plate", plate)], pockets: ["left"]))
+  wrist.change_tool(gripper)
 
   planned = wrist.check_pick("left", casting) catch refusal {
     Console.print("refused: {refusal}")

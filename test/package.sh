@@ -9,7 +9,7 @@ stet add "$library" cell/ledger
 
 # Every type, call and field that README.md offers can be reached from there.
 cat > src/main.stet <<'END'
-import cell/ledger { Ledger, Refusal, Tool }
+import cell/ledger { Ledger, Refusal, RepeatedName, Tool }
 import cell/ledger/loads {
   Entry, Grams, Limit, Millimetres, Offset, OwnInertia, Percentage, Ratings, Totals,
 }
@@ -24,7 +24,12 @@ fn main() {
   x = Millimetres.of(30) else panic("it's in range")
   plate = Entry { grams, offset: Offset { x, y: 0, z: 0 } }
   part = Entry { grams, offset: Offset { x: 0, y: 40, z: 0 } }
-  tool = Tool { components: Map.of_pairs([("plate", plate)]), pockets: Set.of(["a", "b"]) }
+  tool = Tool.new([("plate", plate)], ["a", "b"])
+  by_hand = Tool { components: Map.of_pairs([("plate", plate)]), pockets: Set.of(["a", "b"]) }
+  Console.print("the same by hand: {tool == by_hand}")
+  _ = Tool.new([("cup", plate), ("cup", part)], []) catch RepeatedName(repeated) {
+    if repeated is :component(name) { Console.print("{name} is repeated") }
+  }
 
   var wrist = Ledger.new(limit)
   show(wrist.check_tool_change(tool))
@@ -71,6 +76,8 @@ END
 
 stet run src/main.stet > printed
 diff - printed <<'END'
+the same by hand: true
+cup is repeated
 10 g, 300 0 0
 20 g, 300 400 0
 refused at y = 800
@@ -107,5 +114,5 @@ expect_repeat_refused() {
   grep -qF -- "$1" error || { echo "expected $1 in the error, but got: $(cat error)"; exit 1; }
 }
 
-expect_repeat_refused 'component("plate")' 's|("plate", plate)|&, &|'
-expect_repeat_refused 'pocket("left")' 's|\["left"\]|["left", "left"]|'
+expect_repeat_refused 'component named plate' 's|("plate", plate)|&, &|'
+expect_repeat_refused 'pocket named left' 's|\["left"\]|["left", "left"]|'
