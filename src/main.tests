@@ -706,6 +706,32 @@ test "a limit that's over 100%, or has no %, makes a bad line" with scenarios {
   })
 }
 
+test "a plate with no `own` counts as a point, and the report says so" with scenarios {
+  layout = """
+    limit 600000
+    inertia 150000000
+    tool t
+    pocket p
+
+    """
+
+  sequence = "pick p 10000 at 0 0 50\n"
+  expected = """
+    Masses are in g and moments in g*mm. The wrist's limit is 600000. Its inertia limit is 150000000 g*mm^2.
+    #  step       mass  x  y       z  moment  inertia  result
+    0  change t      0  0  0       0       0        0  ok
+    1  pick p    10000  0  0  500000  500000        0  ok
+    Peak moment: 500000 at step 1, 84% of 600000.
+    Peak inertia: 0 at step 0, 0% of 150000000.
+    No own was given for 0 of 0 components and 1 of 1 picks, so the inertia may be understated.
+
+    """
+
+  with_tool(() => {
+    expect run_on(layout, sequence) == CommandResult { exit_code: 0, stdout: expected }
+  })
+}
+
 test "a reader that goes away ends the command with 3" with scenarios {
   with_tool(() => {
     process = start_command("layout picks")
