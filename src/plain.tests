@@ -220,6 +220,20 @@ fn Wrist.take_step(edit self, step: Step, cell: Cell) -> Text {
   "ok"
 }
 
+// The warning that ends the report, if inertia is rated and any line of either file lacks `own`.
+fn Cell.own_warning(self) -> Text? {
+  var components = List<Load>(), picks = List<Load>()
+  for tool in @tools { components += tool.components }
+  for step in @written_steps() {
+    if step is :pick(_, load) { picks.push(load) }
+  }
+
+  if @inertia is none or (components + picks).all(load => load.own is not none) { return none }
+  "No own was given for {lacking_own(components)} components and {lacking_own(picks)} picks, so the inertia may be understated."
+}
+
+fn lacking_own(loads: [Load]) -> Text { "{loads.count(load => load.own is none)} of {loads.size}" }
+
 // The report's lines, with one space between words.
 pub fn Cell.expected_lines(self) -> List<Text> {
   var wrist = Wrist {}, history = List<List<Reading>>()
@@ -246,6 +260,7 @@ pub fn Cell.expected_lines(self) -> List<Text> {
     for at in 0..history[0].size { lines.push(peak_line(history.map(readings => readings[at]))) }
   }
 
+  if @own_warning() is some(warning) { lines.push(warning) }
   lines
 }
 

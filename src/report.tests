@@ -193,6 +193,24 @@ test "every short sequence agrees with the plain version" {
   })
 }
 
+// Nearly every drawn cell lacks some `own`. Here each kind of line is the only one that does,
+// including one on a tool that's never fitted and a pick that's refused.
+test "every mix of given and missing `own` agrees with the plain version" {
+  owns: List<plain.Few?> = [none, 0, 1]
+  load = plain.Load { grams: 1, x: 1 }
+  bare = plain.Tool { components: [] }
+  fitted = plain.Tool { components: [plain.Load { ..load, own: each(owns) }] }
+  spare = plain.Tool { components: [plain.Load { ..load, own: each(owns) }] }
+  steps: List<plain.Step> = [
+    :pick(:lower, plain.Load { ..load, own: each(owns) }),
+    :pick(:lower, plain.Load { ..load, own: each(owns) }),
+  ]
+
+  cell = plain.Cell { limit: 9, tools: [fitted, bare, bare, spare], steps, payload: 9 }
+  expect_plain_report(cell)
+  expect_plain_report(plain.Cell { ..cell, inertia: each(0, 9) })
+}
+
 // The first tool's moment is 4 of the 8 allowed, and one part balances it exactly.
 test "every short sequence of limits and loads agrees with the plain version" {
   menu: List<plain.Step> = [
