@@ -27,6 +27,7 @@
 - `limit N%` is refused if the present moment is over the new limit, or failing that, if the empty tool's is. Its refusal names the new limit, and any other step's names the one in force. The title and the peak lines use the layout's.
 - A reason about pockets or held parts comes first, and alone. Otherwise a refusal names every rating that would be passed, in the order mass, moment, inertia.
 - The report has an `inertia` column only if inertia is rated, and peak lines only if the payload or inertia is. A peak is the greatest number in its column, at the first row that shows it, so moments that round up to the same number tie. Its percentage is rounded up, and is 0 where the rating is 0.
+- Where inertia is rated and any `component` or `pick` line lacks `own`, the report's last line counts such lines, out of all of each kind in the two files. Its words stay plural, even for a count of 1.
 - A tool is judged as a whole, so the order of its components doesn't matter. It has to meet every rating while it's empty.
 - A layout can't repeat a tool's name, or a component's or a pocket's name within one tool. Names are case-sensitive.
 - Where several names are repeated, `Tool.new` gives the first repeat among the components, or failing that, among the pockets.

@@ -5,11 +5,15 @@ import ledger/loads { Entry, Grams, Limit, Millimetres, Offset, OwnInertia, Perc
 import ./input_rules as rules
 
 // The tools are in the file's order, and the first is on the wrist at the start.
-pub data Layout { limit: Limit, ratings: Ratings = Ratings {}, tools: Map<Text, Tool> }
-  where tools.size > 0
+pub data Layout {
+  limit: Limit,
+  ratings: Ratings = Ratings {},
+  tools: Map<Text, Tool>,
+  components_without_own: Size = 0,  // An Entry doesn't tell a missing `own` from `own 0`.
+} where tools.size > 0
 
 pub type Step =
-  | pick(pocket: Text, part: Entry)
+  | pick(pocket: Text, part: Entry, has_own: Bool)
   | release(pocket: Text)
   | release_all
   | change(tool: Text)
@@ -59,16 +63,22 @@ pub fn parse_layout(text: Str) -> Layout fails BadLine {
   claim if succeeds { rules.count_lines(text.lines(), "limit") == 1 }
   claim if succeeds { rules.has_one_for_each_rating(text.lines(), result.ratings) }
   claim if succeeds {
+    result.components_without_own == rules.count_without_own(text.lines())
+  }
+
+  claim if succeeds {
     every line in text.lines() { not rules.hides_a_line(line) }
   }
 
   var limit: Limit? = none, ratings = Ratings {}, tools = Map<Text, Tool>()
+  var components_without_own = 0
   lines = text.lines()
   for index, line in lines {
     invariant rules.has_every_line(lines, index, limit, ratings, tools)
     invariant rules.has_one_for_each(lines[..index], tools)
     invariant rules.count_lines(lines[..index], "limit") == if limit is none { 0 } else { 1 }
     invariant rules.has_one_for_each_rating(lines[..index], ratings)
+    invariant components_without_own == rules.count_without_own(lines[..index])
 
     {
       words = split_line(line)
@@ -80,6 +90,7 @@ pub fn parse_layout(text: Str) -> Layout fails BadLine {
         add_rating(edit ratings, words)
       } else {
         add_to_layout(edit tools, words)
+        if words is ["component", _, ..] and not has_own(words[2..]) { components_without_own += 1 }
       }
     } catch problem {
       fail BadLine { number: index + 1, problem }
@@ -90,7 +101,7 @@ pub fn parse_layout(text: Str) -> Layout fails BadLine {
   end = lines.size + 1
   wrist_limit = limit else fail BadLine { number: end, problem: :no_limit }
   if tools.is_empty() { fail BadLine { number: end, problem: :no_tool } }
-  Layout { limit: wrist_limit, ratings, tools }
+  Layout { limit: wrist_limit, ratings, tools, components_without_own }
 }
 
 // Each tool that the steps name is in the layout. Pockets are left for the ledger to judge.
@@ -224,7 +235,8 @@ fn parse_step(words: [Str], layout: Layout) -> Step fails Problem {
   }
 
   match words {
-    ["pick", pocket, ..] if is_entry(words[2..]) => :pick(pocket, parse_entry(words[2..]))
+    ["pick", pocket, ..] if is_entry(words[2..]) =>
+      :pick(pocket, parse_entry(words[2..]), has_own(words[2..]))
     ["release", pocket] => :release(pocket)
     ["release-all"] => :release_all
     ["change", tool] => if layout.tools.has(tool) { :change(tool) } else { fail :unknown_tool }
@@ -234,7 +246,9 @@ fn parse_step(words: [Str], layout: Layout) -> Step fails Problem {
 }
 
 // Whether the words have the form `GRAMS at X Y Z`, with or without `own N`.
-fn is_entry(words: [Str]) -> Bool { words is [_, "at", _, _, _] | [_, "at", _, _, _, "own", _] }
+fn is_entry(words: [Str]) -> Bool { words is [_, "at", _, _, _] or has_own(words) }
+
+fn has_own(words: [Str]) -> Bool { words is [_, "at", _, _, _, "own", _] }
 
 fn parse_entry(words: [Str]) -> Entry fails Problem {
   proved require is_entry(words)
@@ -246,7 +260,7 @@ fn parse_entry(words: [Str]) -> Entry fails Problem {
       y: parse_millimetres(words[3]),
       z: parse_millimetres(words[4]),
     },
-    own: if words.size == 7 { parse_own(words[6]) } else { 0 },
+    own: if has_own(words) { parse_own(words[6]) } else { 0 },
   }
 }
 

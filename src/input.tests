@@ -79,7 +79,7 @@ fn sequence(text: Str) -> List<Step> { parse_sequence(text, parse_layout("limit 
 test "each kind of step reads back" (part: Entry) {
   pick = "pick p {part.grams} at {part.offset.x} {part.offset.y} {part.offset.z} own {part.own}"
   expect sequence("{pick}\nrelease p  # done\n\nrelease-all\nchange t\n")
-    == [:pick("p", part), :release("p"), :release_all, :change("t")]
+    == [:pick("p", part, has_own: true), :release("p"), :release_all, :change("t")]
 }
 
 test "a bad step is reported with its line's number" {
@@ -176,7 +176,7 @@ test "each name is read in full, with or without a comment" (pieces: List<Piece>
 
   step_lines = ["change {name}", "pick {name} {load}", "release {name}", ""]
   expect parse_sequence(step_lines.join(tail + "\n"), layout)
-    == [:change(name), :pick(name, part), :release(name)]
+    == [:change(name), :pick(name, part, has_own: true), :release(name)]
 }
 
 test "no part of a tool's name stands for it" (start: List<Piece>, next: Piece, rest: List<Piece>) {
@@ -222,12 +222,18 @@ test "the rule about line breaks is for the comment, and not for a name's #" {
 }
 
 test "`own` is 0 if it's left out, and may be a name" {
-  (ending, own) =
-    each(("", 0), (" # own 7", 0), (" own 0", 0), (" own 9223372036854775807", Int.max_value()))
+  (ending, own, is_given) = each(
+    ("", 0, false),
+    (" # own 7", 0, false),
+    (" own 0", 0, true),
+    (" own 9223372036854775807", Int.max_value(), true),
+  )
+
   entry = Entry { grams: 1, offset: Offset { x: 2, y: 3, z: 4 }, own }
   layout = parse_layout("limit 5\ntool t\ncomponent own 1 at 2 3 4{ending}")
   expect layout.tools["t"].components["own"] == entry
-  expect sequence("pick own 1 at 2 3 4{ending}") == [:pick("own", entry)]
+  expect layout.components_without_own == if is_given { 0 } else { 1 }
+  expect sequence("pick own 1 at 2 3 4{ending}") == [:pick("own", entry, has_own: is_given)]
 }
 
 const bad_numbers: List<Text> = ["-1", "1.5", "1e3", "5kg", "5#note", "9223372036854775808"]

@@ -69,6 +69,14 @@ pub spec fn spells_entry(words: Words, entry: Entry) -> Bool {
     and parsed_int(words[4]) == entry.offset.z
 }
 
+// Whether a component's or a pick's line ends with `own N`.
+spec fn gives_own(words: Words) -> Bool { words.size >= 2 and words[words.size - 2] == "own" }
+
+// The number of `component` lines that lack `own`.
+pub spec fn count_without_own(lines: [Str]) -> Int {
+  lines.count(line => begins_with(words_in(line), "component") and not gives_own(words_in(line)))
+}
+
 // Whether this word is the number with one % joined to its end.
 spec fn spells_percentage(word: [u8], number: Int) -> Bool {
   word.ends_with("%") and parsed_int(word[..word.size - 1]) == number
@@ -78,10 +86,11 @@ pub spec fn spells_step(words: Words, step: Step, layout: Layout) -> Bool {
   opaque
 
   match step {
-    :pick(pocket, part) => words.size >= 2
+    :pick(pocket, part, has_own) => words.size >= 2
       and words[0] == "pick"
       and words[1] == pocket
       and spells_entry(words[2..], part)
+      and has_own == gives_own(words)
     :release(pocket) => words.size == 2 and words[0] == "release" and words[1] == pocket
     :release_all => words.size == 1 and words[0] == "release-all"
     :change(tool) =>

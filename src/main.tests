@@ -250,6 +250,7 @@ test "parts that balance are judged by their inertia" with scenarios {
     6  release right   900        0       0    9000    9000   18750000  ok
     Peak moment: 430676 at step 4, 72% of 600000.
     Peak inertia: 150000000 at step 4, 100% of 150000000.
+    No own was given for 0 of 1 components and 2 of 4 picks, so the inertia may be understated.
 
     """
 
@@ -300,6 +301,7 @@ test "a refusal names every rating passed, unless a pocket or a held part is the
     Peak mass: 2100 at step 1, 42% of 5000.
     Peak moment: 300060 at step 1, 51% of 600000.
     Peak inertia: 60000000 at step 1, 40% of 150000000.
+    No own was given for 2 of 2 components and 5 of 5 picks, so the inertia may be understated.
 
     """
 
@@ -346,6 +348,7 @@ test "an empty tool has to meet every rating, and zero is one" with scenarios {
     Peak mass: 334 at step 5, 34% of 1000.
     Peak moment: 10490 at step 5, 2% of 600000.
     Peak inertia: 0 at step 0, 0% of 0.
+    No own was given for 4 of 4 components and 1 of 3 picks, so the inertia may be understated.
 
     """
 
@@ -388,6 +391,7 @@ test "a release is still refused if the rest need it for balance" with scenarios
     Peak mass: 5000 at step 3, 72% of 7000.
     Peak moment: 300000 at step 1, 100% of 300000.
     Peak inertia: 182000000 at step 3, 61% of 300000000.
+    No own was given for 0 of 1 components and 3 of 3 picks, so the inertia may be understated.
 
     """
 
@@ -428,6 +432,7 @@ test "the largest ratings and inertias are judged exactly" with scenarios {
     Peak mass: 0 at step 0, 0% of 9223372036854775807.
     Peak moment: 0 at step 0, 0% of 9223372036854775807.
     Peak inertia: 9223372036854775807 at step 3, 100% of 9223372036854775807.
+    No own was given for 0 of 2 components and 1 of 2 picks, so the inertia may be understated.
 
     """
 
@@ -662,6 +667,7 @@ test "a share leaves the other ratings, the title and the peaks alone" with scen
     Peak mass: 4910 at step 5, 99% of 5000.
     Peak moment: 460753 at step 5, 77% of 600000.
     Peak inertia: 17364000 at step 5, 12% of 150000000.
+    No own was given for 4 of 4 components and 3 of 3 picks, so the inertia may be understated.
 
     """
 

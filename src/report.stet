@@ -2,12 +2,14 @@
 
 import big
 import ledger { Ledger, Overload, Refusal }
+import maps
 import unicode
 import ledger/loads { Limit, MassMoment, Ratings, within }
 import ./input { Layout, Step }
 import ./peaks { Peaks, has_peaks }
 import ./report_rules {
-  allows, are_followed, are_peaks, is_bare, leads_to, number_in, peak_keeps_up, shows,
+  allows, are_followed, are_peaks, is_bare, leads_to, may_understate_inertia, number_in,
+  peak_keeps_up, shows,
 }
 
 pub data Report { text: Text, has_refusal: Bool }
@@ -44,7 +46,7 @@ pub fn run(layout: Layout, steps: [Step]) -> Report {
             peaks == table.peaks
               and limit == layout.limit
               and ratings == layout.ratings
-              and result.text.ends_with(text + lines)
+              and result.text.ends_with(text + lines + own_warning(layout, steps))
           }
       }
   }
@@ -54,6 +56,7 @@ pub fn run(layout: Layout, steps: [Step]) -> Report {
   text = title(layout)
     + unicode.format_table(table.rows, alignments)
     + table.peaks.lines(layout.limit, layout.ratings)
+    + own_warning(layout, steps)
   Report { text, has_refusal: table.has_refusal }
 }
 
@@ -62,6 +65,21 @@ fn title(layout: Layout) -> Text {
   if layout.ratings.payload is some(payload) { text += " Its payload is {payload}." }
   if layout.ratings.inertia is some(most) { text += " Its inertia limit is {most} g*mm^2." }
   text + "\n"
+}
+
+// This counts every line of the files, even for a tool that's never fitted or a refused pick.
+fn own_warning(layout: Layout, steps: [Step]) -> Text {
+  claim result.is_empty() == not may_understate_inertia(layout, steps)
+
+  if layout.ratings.inertia is none { return "" }
+
+  picks_without_own = steps.count(step => step is :pick(_, _, false))
+  if layout.components_without_own == 0 and picks_without_own == 0 { return "" }
+
+  components = maps.sum(layout.tools, tool => tool.components.size)
+  picks = steps.count(step => step is :pick(_, _, _))
+  "No own was given for {layout.components_without_own} of {components} components"
+    + " and {picks_without_own} of {picks} picks, so the inertia may be understated.\n"
 }
 
 // Takes each step once and in order, from a bare flange, and gives each one row.
@@ -121,7 +139,7 @@ fn take_step(edit ledger: Ledger, step: Step, layout: Layout) fails Refusal {
   claim leads_to(old ledger, step, layout, ledger)
 
   match step {
-    :pick(pocket, part) => ledger.pick(pocket, part)
+    :pick(pocket, part, _) => ledger.pick(pocket, part)
     :release(pocket) => ledger.release(pocket)
     :release_all => ledger.release_all()
     :change(name) => ledger.change_tool(layout.tools[name])
@@ -176,7 +194,7 @@ fn length_cell(shown: big.Nat) -> Text {
 
 fn describe(step: Step) -> Text {
   match step {
-    :pick(pocket, _) => "pick {pocket}"
+    :pick(pocket, _, _) => "pick {pocket}"
     :release(pocket) => "release {pocket}"
     :release_all => "release-all"
     :change(tool) => "change {tool}"

@@ -108,11 +108,13 @@ test "each rating's peak follows the table, and a refused step doesn't count" {
   mass = "Peak mass: 7 at step 3, 88% of 8.\n"
   moment = "Peak moment: 6 at step 0, 67% of 9.\n"
   inertia = "Peak inertia: 54 at step 1, 27% of 200.\n"
+  warning =
+    "No own was given for 1 of 1 components and 3 of 3 picks, so the inertia may be understated."
   (ratings, peaks) = each(
     ("", ""),
     ("payload 8", mass + moment),
-    ("inertia 200", moment + inertia),
-    ("inertia 200\npayload 8", mass + moment + inertia),
+    ("inertia 200", moment + inertia + warning),
+    ("inertia 200\npayload 8", mass + moment + inertia + warning),
   )
 
   expect report_of("limit 9\n{ratings}\n{tool}", sequence).text.lines()[8..] == peaks.lines()

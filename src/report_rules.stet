@@ -36,7 +36,7 @@ pub spec fn is_bare(ledger: Ledger, layout: Layout) -> Bool {
 
 pub spec fn allows(before: Ledger, step: Step, layout: Layout) -> Bool {
   match step {
-    :pick(pocket, part) => before.can_pick(pocket, part)
+    :pick(pocket, part, _) => before.can_pick(pocket, part)
     :release(pocket) => before.can_release(pocket)
     :release_all => true
     :change(name) => {
@@ -53,7 +53,8 @@ pub spec fn leads_to(before: Ledger, step: Step, layout: Layout, after: Ledger) 
 
   if not allows(before, step, layout) { return identical(after, before) }
   match step {
-    :pick(pocket, part) => after.parts.get(pocket) == part and after.differs_only_at(pocket, before)
+    :pick(pocket, part, _) =>
+      after.parts.get(pocket) == part and after.differs_only_at(pocket, before)
     :release(pocket) => not after.parts.has(pocket) and after.differs_only_at(pocket, before)
     :release_all => carries_only(after, before.tool, before)
     :change(name) => layout.tools.get(name) is some(tool) and carries_only(after, tool, before)
@@ -100,12 +101,18 @@ spec fn is_long_enough(cell: Str, moment: MassMoment) -> Bool {
 
 spec fn names(cell: Str, step: Step) -> Bool {
   match step {
-    :pick(pocket, _) => cell == "pick " + pocket
+    :pick(pocket, _, _) => cell == "pick " + pocket
     :release(pocket) => cell == "release " + pocket
     :release_all => cell == "release-all"
     :change(tool) => cell == "change " + tool
     :limit(share) => cell == "limit " + signed_decimal(share) + "%"
   }
+}
+
+// Whether inertia is rated, and any component or pick was left to count as a point.
+pub spec fn may_understate_inertia(layout: Layout, steps: [Step]) -> Bool {
+  layout.ratings.inertia is not none
+    and (layout.components_without_own > 0 or any step in steps { step is :pick(_, _, false) })
 }
 
 // Whether each peak is that of its column. The rows have the headings first.
