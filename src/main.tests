@@ -34,11 +34,32 @@ test "the demo has one refusal, so it exits with 1" with scenarios {
   })
 }
 
-test "an empty sequence reports just the first tool, and exits with 0" with scenarios {
+test "a sequence with no steps is a bad file, at the line after the last" with scenarios {
+  layout = "limit 600000\ntool single\ncomponent plate 600 at 0 0 10\npocket p\n"
+  message = "expected a step (a lone `release-all` checks just the first tool)"
   with_tool(() => {
-    result = run_command("layout empty")
+    expect run_on(layout, "") == bad_input("picks:1: {message}")
+    expect run_on(layout, "# made on the 7th\n\n  # pick p 3000 at 0 0 160\n")
+      == bad_input("picks:4: {message}")
+  })
+}
+
+test "a bad layout is reported before a sequence with no steps" with scenarios {
+  with_tool(() => {
+    expect run_on("limit 600000\n", "") == bad_input("layout:2: {input.Problem.no_tool.message}")
+  })
+}
+
+test "a lone `release-all` checks just the first tool" with scenarios {
+  with_tool(() => {
+    result = run_on(demo_layout, "release-all\n")
     expect result.exit_code == 0
-    expect result.stdout.lines()[2..] == ["0  change twin  1010  0  15000  32000   35342  ok"]
+    expect result.stdout.lines()[2..] == [
+      "0  change twin  1010  0  15000  32000   35342  ok",
+      "1  release-all  1010  0  15000  32000   35342  ok",
+    ]
+
+    expect run_on("limit 5\ntool t\ncomponent c 2 at 3 0 0\n", "release-all\n").exit_code == 1
   })
 }
 
