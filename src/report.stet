@@ -34,6 +34,7 @@ fn alignment(heading: Str) -> unicode.Align {
 
 // Step 0 fits the layout's first tool. After a refusal, it carries on with the load unchanged.
 pub fn run(layout: Layout, steps: [Step]) -> Report {
+  proved require steps.size > 0  // A report on no steps would read as a pass.
   proved require every step in steps { step.names_known_tools(layout) }
 
   claim any tabulate(used_layout, taken) returned table {
