@@ -17,6 +17,7 @@
 11. Each step is judged by the limit that's in force when it's taken.
 12. The limit in force is never more than the layout's.
 13. A tool that's built as the example and README.md show counts every component that's listed, or is refused.
+14. Exit code 0 means that the sequence had a step, and that every step was allowed. (`--help` reads no sequence, and exits with 0.)
 
 ## Other rules
 - A mass is 0 to 2^32 − 1 g, an offset is −2^31 to 2^31 − 1 mm, and the limit, the payload, the inertia limit and an `own` are each 0 to 2^63 − 1. A fraction is an error, and is never rounded.
@@ -33,7 +34,8 @@
 - Where several names are repeated, `Tool.new` gives the first repeat among the components, or failing that, among the pockets.
 - A blank is a space, a tab, a form feed or a CR. Any other character is part of its word, so a `#` after a no-break space doesn't start a comment.
 - A line ends with LF or CR LF. A comment that goes on after any other line break (a lone CR, a vertical tab, a form feed, U+0085, U+2028 or U+2029) makes a bad line, since it could hide a component or a step.
-- There's no `end` line. A file that was cut short is read as it stands, and an empty sequence checks only the first tool.
+- There's no `end` line. A file that was cut short is read as it stands, unless that leaves a sequence with no steps.
+- A layout with no tool, or a sequence with no steps, is reported at the line after its last. A bad layout is reported before a bad sequence.
 - Both files are read in full before any step is taken. The first bad line is reported with its number, and no report is printed.
 - A tool that the layout doesn't have makes a bad line. A pocket that the current tool doesn't have is a refusal.
 - After a refusal the sequence carries on from the unchanged load. So a refused tool change leaves the old tool on, and a refused first tool leaves the flange bare.

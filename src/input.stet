@@ -34,6 +34,7 @@ pub table Problem    | message: Str {
   repeated_component | "this tool already has a component with that name"
   repeated_pocket    | "this tool already has a pocket with that name"
   bad_step           | "expected `pick POCKET GRAMS at X Y Z [own N]`, `release POCKET`, `release-all`, `change TOOL` or `limit N%`"
+  no_step            | "expected a step (a lone `release-all` checks just the first tool)"
   unknown_tool       | "the layout has no tool with that name"
   bad_limit          | "the limit must be a whole number of gram-millimetres, from 0 to 9223372036854775807"
   bad_payload        | "the payload must be a whole number of grams, from 0 to 9223372036854775807"
@@ -106,20 +107,27 @@ pub fn parse_layout(text: Str) -> Layout fails BadLine {
 
 // Each tool that the steps name is in the layout. Pockets are left for the ledger to judge.
 pub fn parse_sequence(text: Str, layout: Layout) -> List<Step> fails BadLine {
-  claim if succeeds { rules.spells_steps(text.lines(), result, layout) }
+  claim if succeeds {
+    result.size > 0 and rules.spells_steps(text.lines(), result, layout)
+  }
+
   claim if succeeds {
     every step in result { step.names_known_tools(layout) }
   }
 
-  // It fails at the first bad line, and only there.
+  // It fails at the first bad line, or after the last line if none has words, and only there.
   claim if succeeds {
     every line in text.lines() { rules.suits_a_sequence(line, layout) }
   }
 
   claim if fails bad {
-    1 <= bad.number <= text.lines().size
-      and not rules.suits_a_sequence(text.lines()[bad.number - 1], layout)
-      and every line in text.lines()[..bad.number - 1] { rules.suits_a_sequence(line, layout) }
+    1 <= bad.number <= text.lines().size + 1
+      and (every line in text.lines()[..bad.number - 1] { rules.suits_a_sequence(line, layout) })
+      and if bad.number <= text.lines().size {
+        not rules.suits_a_sequence(text.lines()[bad.number - 1], layout)
+      } else {
+        rules.filled(text.lines()).size == 0
+      }
   }
 
   var steps = List<Step>()
@@ -133,6 +141,7 @@ pub fn parse_sequence(text: Str, layout: Layout) -> List<Step> fails BadLine {
     }
   }
 
+  if steps.is_empty() { fail BadLine { number: lines.size + 1, problem: :no_step } }
   steps
 }
 

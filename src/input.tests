@@ -96,6 +96,12 @@ test "a bad step is reported with its line's number" {
   expect sequence("release-all\n{line}") fails BadLine { number: 2, problem }
 }
 
+test "a sequence needs a step, and blanks and comments aren't one" {
+  (text, number) =
+    each(("", 1), ("\n", 2), (" \t\r\n\r\n", 3), ("#", 2), ("\u{feff}# release-all\n", 2))
+  expect sequence(text) fails BadLine { number, problem: :no_step }
+}
+
 test "a comment can't hide a step or a component behind a lone CR" {
   expect sequence("# cell 4\rpick p 9000 at 500 0 0\r") fails BadLine {
     number: 1,

@@ -1,7 +1,7 @@
 // load-ledger LAYOUT SEQUENCE
 //
 // Exits with 0 if every step is allowed, 1 if any is refused, 2 if the arguments or the files are
-// bad, and 3 if the report couldn't be written.
+// bad, and 3 if the report couldn't be written. A sequence with no steps is a bad file.
 
 must be proved
 must not panic

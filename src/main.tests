@@ -71,8 +71,12 @@ test "a drawn cell's report and exit code agree with the plain version" (cell: p
     result = run_command("layout picks")
     expected = cell.expected_lines()
     expect plain.without_padding(result.stdout) == expected
-    expect result.exit_code == if plain.has_refusal(expected) { 1 } else { 0 }
-    expect result.stderr == ""
+    if cell.steps.is_empty() {
+      expect result == bad_input("picks:1: {input.Problem.no_step.message}")
+    } else {
+      expect result.exit_code == if plain.has_refusal(expected) { 1 } else { 0 }
+      expect result.stderr == ""
+    }
   })
 }
 

@@ -234,8 +234,10 @@ fn Cell.own_warning(self) -> Text? {
 
 fn lacking_own(loads: [Load]) -> Text { "{loads.count(load => load.own is none)} of {loads.size}" }
 
-// The report's lines, with one space between words.
+// The report's lines, with one space between words. A sequence with no steps gets no report.
 pub fn Cell.expected_lines(self) -> List<Text> {
+  if @steps.is_empty() { return [] }
+
   var wrist = Wrist {}, history = List<List<Reading>>()
   payload_note = @wrist_payload().map(most => " Its payload is {most}.") else ""
   inertia_note = @wrist_inertia().map(most => " Its inertia limit is {most} g*mm^2.") else ""

@@ -1,4 +1,4 @@
-import ./input { parse_layout, parse_sequence }
+import ./input { BadLine, parse_layout, parse_sequence }
 import ./plain
 
 fn report_of(layout_text: Str, sequence: Str) -> Report {
@@ -28,9 +28,9 @@ test "a large moment's length is exact" (x: Large, y: Large, z: Large) {
 
 test "a refusal shows a moment that doesn't fit in 64 bits" {
   components = ["a", "b", "c"].map(name => "component {name} 4294967295 at -2147483648 0 0\n")
-  report = report_of("limit 9223372036854775807\ntool t\n" + components.join(""), "")
-  expect report.text.ends_with(
-    "refused: the moment would be 27670116104121876480, which is over 9223372036854775807\n"
+  report = report_of("limit 9223372036854775807\ntool t\n" + components.join(""), "release-all")
+  expect report.text.lines()[2].ends_with(
+    "refused: the moment would be 27670116104121876480, which is over 9223372036854775807"
   )
 }
 
@@ -76,7 +76,7 @@ test "a first tool that's past the limit leaves the flange bare" {
 }
 
 test "the title and a refusal give the ratings in a fixed order" {
-  report = report_of("limit 5\ninertia 7\npayload 1\ntool t\ncomponent c 2 at 3 0 0", "")
+  report = report_of("limit 5\ninertia 7\npayload 1\ntool t\ncomponent c 2 at 3 0 0", "release-all")
   lines = report.text.lines()
   expect report.has_refusal
   expect lines[0]
@@ -153,6 +153,15 @@ test "a limit that `release-all` would pass is refused, and the reason says why"
 }
 
 fn expect_plain_report(cell: plain.Cell) {
+  if cell.steps.is_empty() {
+    expect report_of(cell.layout_file(), cell.sequence_file()) fails BadLine {
+      problem: :no_step,
+      ..,
+    }
+
+    return
+  }
+
   report = report_of(cell.layout_file(), cell.sequence_file())
   expected = cell.expected_lines()
   expect plain.without_padding(report.text) == expected

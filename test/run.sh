@@ -31,6 +31,10 @@ expect_text out 'refused: the moment would be 501, which is over 500'
 expect_exit 2 "$PROGRAM" layout missing
 expect_text err 'no such file or folder'
 
+# A script that failed to make the sequence mustn't look like a pass.
+expect_exit 2 sh -c 'false | "$PROGRAM" layout /dev/stdin'
+expect_text err '/dev/stdin:1: expected a step'
+
 # A report that's lost mustn't look like a verdict.
 if [ -w /dev/full ]; then
   expect_exit 3 sh -c '"$PROGRAM" layout at-limit > /dev/full'
