@@ -194,10 +194,25 @@ fn Wrist.readings(self, cell: Cell, share: Share) -> List<Reading> {
 fn peak_line(column: [Reading]) -> Text {
   peak = column.map(reading => reading.figure).max() else panic("there's always a step 0")
   step = column.find_where(reading => reading.figure == peak) else panic("it's one of them")
-  rating = column[step].rating
+  column[step].line("Peak", step)
+}
+
+// `column` has the moment after each step, with the limit that was then in force.
+fn tightest_line(column: [Reading]) -> Text {
+  step = column.find_where(reading => column.all(other => reading.uses_as_much_as(other)))
+    else panic("one has the greatest share")
+  column[step].line("Tightest", step)
+}
+
+// A reading is never over its rating, so where that's 0, its share can be taken as 0 of 1.
+fn Reading.uses_as_much_as(self, other: Reading) -> Bool {
+  @figure * max(other.rating, 1) >= other.figure * max(@rating, 1)
+}
+
+fn Reading.line(self, kind: Str, step: Int) -> Text {
   var percent: i128 = 0
-  while percent * rating < 100 * peak { percent += 1 }
-  "Peak {column[step].name}: {peak} at step {step}, {percent}% of {rating}."
+  while percent * @rating < 100 * @figure { percent += 1 }
+  "{kind} {@name}: {@figure} at step {step}, {percent}% of {@rating}."
 }
 
 // Words each rating that the load passes, if there's any.
@@ -238,7 +253,7 @@ fn lacking_own(loads: [Load]) -> Text { "{loads.count(load => load.own is none)}
 pub fn Cell.expected_lines(self) -> List<Text> {
   if @steps.is_empty() { return [] }
 
-  var wrist = Wrist {}, history = List<List<Reading>>()
+  var wrist = Wrist {}, history = List<List<Reading>>(), moments = List<Reading>()
   payload_note = @wrist_payload().map(most => " Its payload is {most}.") else ""
   inertia_note = @wrist_inertia().map(most => " Its inertia limit is {most} g*mm^2.") else ""
   var lines: List<Text> = [
@@ -256,10 +271,16 @@ pub fn Cell.expected_lines(self) -> List<Text> {
     ending = if @inertia is none { outcome } else { "{inertia} {outcome}" }
     lines.push("{number} {step.title()} {grams} {x} {y} {z} {length(x, y, z)} {ending}")
     history.push(wrist.readings(self, share: 100))
+    moments += wrist.readings(self, wrist.share).filter(reading => reading.name == "moment")
   }
 
   if @payload is not none or @inertia is not none {
-    for at in 0..history[0].size { lines.push(peak_line(history.map(readings => readings[at]))) }
+    for at, first in history[0] {
+      lines.push(peak_line(history.map(readings => readings[at])))
+      if first.name == "moment" and moments.any(moment => moment.rating < @wrist_limit()) {
+        lines.push(tightest_line(moments))
+      }
+    }
   }
 
   if @own_warning() is some(warning) { lines.push(warning) }

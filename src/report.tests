@@ -247,3 +247,31 @@ test "every short sequence of limits and loads agrees with the plain version" {
   expect_plain_report(plain.Cell { limit: 8, tools, steps })
   expect_plain_report(plain.Cell { limit: 8, tools, steps, payload: 2 })
 }
+
+type Move { share: plain.Share, grams: u8, x: i8, y: i8 }
+
+// This reads the report as a user would, and doesn't ask which line or row gives the percentage.
+test "no row uses more of its limit than the report owns up to" (limit: u16, moves: List<Move>) {
+  sequence = moves.map(move => {
+    "limit {move.share}%\npick p {move.grams} at {move.x} {move.y} 0\nrelease p\n"
+  })
+
+  report =
+    report_of("limit {limit}\npayload 255\ntool t\npocket p", sequence.join("") + "release-all")
+  lines = report.text.lines().map(line => line.words().list())
+  var shown = 0
+  for words in lines {
+    if words is [_, "moment:", _, "at", "step", _, percent, "of", _] {
+      shown = max(shown, whole_number(percent))
+    }
+  }
+
+  var in_force = Int(limit)
+  for words in lines {
+    [_, step, argument, _, _, _, _, moment, "ok"] = words else continue
+    if step == "limit" { in_force = Int(limit) * whole_number(argument) / 100 }
+    expect 100 * whole_number(moment) <= shown * in_force
+  }
+}
+
+fn whole_number(word: Str) -> Int { word.trim_suffix("%").to_int() else panic("it's a number") }
