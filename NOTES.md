@@ -18,6 +18,7 @@
 12. The limit in force is never more than the layout's.
 13. A tool that's built as the example and README.md show counts every component that's listed, or is refused.
 14. Exit code 0 means that the sequence had a step, and that every step was allowed. (`--help` reads no sequence, and exits with 0.)
+15. No row uses a greater share of its limit than the tightest line shows.
 
 ## Other rules
 - A mass is 0 to 2^32 − 1 g, an offset is −2^31 to 2^31 − 1 mm, and the limit, the payload, the inertia limit and an `own` are each 0 to 2^63 − 1. A fraction is an error, and is never rounded.
@@ -25,9 +26,10 @@
 - `payload` and `inertia` may each come once, in either order, between `limit` and the first `tool`. Anywhere else, or repeated, they make a bad line.
 - The step `limit N%` puts that share of the layout's limit in force, rounded down, until another such step is allowed. Shares don't compound, and a tool change doesn't end one. The payload and the inertia limit aren't lowered.
 - N is a whole number from 0 to 100 with `%` joined to it. Like any other number it may have a sign or leading zeros, which its row leaves out. Anything else makes a bad line, and so does a percentage in a layout.
-- `limit N%` is refused if the present moment is over the new limit, or failing that, if the empty tool's is. Its refusal names the new limit, and any other step's names the one in force. The title and the peak lines use the layout's.
+- `limit N%` is refused if the present moment is over the new limit, or failing that, if the empty tool's is. Its refusal names the new limit, and any other step's names the one in force. The title and the `Peak` lines use the layout's.
 - A reason about pockets or held parts comes first, and alone. Otherwise a refusal names every rating that would be passed, in the order mass, moment, inertia.
 - The report has an `inertia` column only if inertia is rated, and peak lines only if the payload or inertia is. A peak is the greatest number in its column, at the first row that shows it, so moments that round up to the same number tie. Its percentage is rounded up, and is 0 where the rating is 0.
+- The tightest line needs a row whose limit in force is below the layout's, so a refused `limit N%`, `limit 100%` or a share of a limit of 0 doesn't bring it. It's then chosen from all the rows, even those at the full limit, by the rounded-up `moment` figure.
 - Where inertia is rated and any `component` or `pick` line lacks `own`, the report's last line counts such lines, out of all of each kind in the two files. Its words stay plural, even for a count of 1.
 - A tool is judged as a whole, so the order of its components doesn't matter. It has to meet every rating while it's empty.
 - A layout can't repeat a tool's name, or a component's or a pocket's name within one tool. Names are case-sensitive.

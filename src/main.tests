@@ -691,6 +691,7 @@ test "a share leaves the other ratings, the title and the peaks alone" with scen
     5  pick right   4910   48000  15000  458000  460753  17364000  ok
     Peak mass: 4910 at step 5, 99% of 5000.
     Peak moment: 460753 at step 5, 77% of 600000.
+    Tightest moment: 337712 at step 2, 94% of 360000.
     Peak inertia: 17364000 at step 5, 12% of 150000000.
     No own was given for 4 of 4 components and 3 of 3 picks, so the inertia may be understated.
 

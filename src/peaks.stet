@@ -1,12 +1,22 @@
 // Finds the worst row for each rating, and words the lines that follow the report's table.
 
 import big { Integer }
-import ledger/loads { Limit, Ratings, Totals }
+import ledger { Ledger }
+import ledger/loads { Limit, Ratings }
 
 // The greatest number in a column so far, and the first step that shows it.
 pub data Peak { figure: Integer = Integer.from_int(0), step: Int = 0 }
 
-pub data Peaks { mass: Peak = Peak {}, moment: Peak = Peak {}, inertia: Peak = Peak {} }
+// The first row so far whose moment is the greatest share of the limit in force after its step.
+pub data Tightest { figure: Integer = Integer.from_int(0), step: Int = 0, limit: Limit = 0 }
+
+pub data Peaks {
+  mass: Peak = Peak {},
+  moment: Peak = Peak {},
+  inertia: Peak = Peak {},
+  tightest: Tightest = Tightest {},
+  was_limit_lowered: Bool = false,
+}
 
 // A wrist that's only rated for its moment gets no peaks.
 pub fn has_peaks(ratings: Ratings) -> Bool {
@@ -14,14 +24,17 @@ pub fn has_peaks(ratings: Ratings) -> Bool {
 }
 
 // `length` is the moment as its column shows it, so two that round up to the same number tie.
-pub fn Peaks.note(edit self, step: Int, totals: Totals, take length: big.Nat) {
-  claim @mass.follows(old @mass, step, totals.grams)
+pub fn Peaks.note(edit self, step: Int, ledger: Ledger, take length: big.Nat) {
+  claim @mass.follows(old @mass, step, ledger.totals.grams)
   claim @moment.follows(old @moment, step, (old length).value())
-  claim @inertia.follows(old @inertia, step, totals.inertia.value())
+  claim @inertia.follows(old @inertia, step, ledger.totals.inertia.value())
 
-  @mass.note(step, Integer.from_i128(totals.grams))
-  @moment.note(step, length.to_integer())
-  @inertia.note(step, totals.inertia.to_big())
+  moment = length.to_integer()
+  @mass.note(step, Integer.from_i128(ledger.totals.grams))
+  @moment.note(step, moment)
+  @inertia.note(step, ledger.totals.inertia.to_big())
+  @tightest.note(step, moment, ledger.limit)
+  if ledger.limit < ledger.full_limit { @was_limit_lowered = true }
 }
 
 // Whether this is what `before` becomes, once a step has shown `figure`.
@@ -37,6 +50,17 @@ fn Peak.note(edit self, step: Int, figure: Integer) {
   if figure.compare(@figure) > 0 { self = Peak { figure, step } }
 }
 
+fn Tightest.note(edit self, step: Int, figure: Integer, limit: Limit) {
+  if step == 0 or @is_passed_by(figure, limit) { self = Tightest { figure, step, limit } }
+}
+
+// Compares the two shares exactly. A share of a limit of 0 is 0.
+fn Tightest.is_passed_by(self, figure: Integer, limit: Limit) -> Bool {
+  if limit == 0 { return false }
+  if @limit == 0 { return figure.sign() > 0 }
+  figure.mul_int(@limit).compare(@figure.mul_int(limit)) > 0
+}
+
 pub fn Peaks.lines(self, limit: Limit, ratings: Ratings) -> Text {
   claim result.is_empty() == (ratings.payload is none and ratings.inertia is none)
 
@@ -45,12 +69,17 @@ pub fn Peaks.lines(self, limit: Limit, ratings: Ratings) -> Text {
   var text = ""
   if ratings.payload is some(payload) { text += @mass.line("mass", payload) }
   text += @moment.line("moment", limit)
+  if @was_limit_lowered { text += @tightest.line() }
   if ratings.inertia is some(most) { text += @inertia.line("inertia", most) }
   text
 }
 
 fn Peak.line(self, quantity: Str, rating: Limit) -> Text {
   "Peak {quantity}: {@figure} at step {@step}, {percentage(@figure, rating)}% of {rating}.\n"
+}
+
+fn Tightest.line(self) -> Text {
+  "Tightest moment: {@figure} at step {@step}, {percentage(@figure, @limit)}% of {@limit}.\n"
 }
 
 // This rounds up, so that it never promises more margin than there is.

@@ -114,7 +114,7 @@ fn tabulate(layout: Layout, steps: [Step]) -> Table {
     cells = row(number, step, ledger, shown_length, refusal)
     if has_peaks(layout.ratings) {
       spec before = peaks
-      peaks.note(number, ledger.totals, shown_length)
+      peaks.note(number, ledger, shown_length)
 
       // Each peak has taken note of its own column's cell in the new row.
       proof peak_keeps_up(before.mass, peaks.mass, rows, cells, 2)      // mass

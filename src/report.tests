@@ -126,6 +126,32 @@ test "moments that round up to the same number tie, so the first is the peak" {
   expect report.text.ends_with("Peak moment: 5 at step 1, 100% of 5.\n")
 }
 
+test "the tightest row is the first of those that tie, under whichever limit" {
+  (sequence, tightest) = each(
+    ("limit 0%", "0 at step 0, 0% of 10"),
+    ("pick a 1 at 6 0 0\nrelease a\nlimit 50%\npick a 1 at 3 0 0", "6 at step 1, 60% of 10"),
+    (
+      "limit 50%\npick a 1 at 3 0 0\nrelease a\nlimit 100%\npick a 1 at 6 0 0",
+      "3 at step 2, 60% of 5",
+    ),
+    ("limit 50%\npick a 1 at 4 1 0\nrelease a\npick a 1 at 4 3 0", "5 at step 2, 100% of 5"),
+    ("pick a 1 at 2 0 0\nlimit 30%\nlimit 100%", "2 at step 2, 67% of 3"),
+  )
+
+  report = report_of("limit 10\npayload 1\ntool t\npocket a", sequence)
+  expect report.text.ends_with("Tightest moment: {tightest}.\n")
+}
+
+test "there's no tightest line without peak lines, or unless a limit is below the layout's" {
+  (ratings, sequence) = each(
+    ("limit 10", "limit 50%"),
+    ("limit 10\npayload 1", "limit 100%"),
+    ("limit 0\npayload 1", "limit 50%"),
+  )
+
+  expect not report_of("{ratings}\ntool t", sequence).text.contains("Tightest")
+}
+
 test "a limit that `release-all` would pass is refused, and the reason says why" {
   report = report_of(
     "limit 1000\ntool t\ncomponent camera 10 at 60 0 0\npocket a",
