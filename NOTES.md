@@ -1,8 +1,5 @@
 # Notes
 
-## Open questions
-- Should `limit N%` be refused when the load is within the new limit only because held parts balance the tool? The ticket refuses the step only for the present moment. But if the empty tool is over the new limit, a later `release-all` would either pass that limit (against rule 3) or be refused (against rule 7). So for now the step is refused there too. Allowing it means giving up one of those rules, or letting `release-all` raise the limit.
-
 ## Rules that must always hold
 1. The recorded mass is the sum of the entries' masses.
 2. Each component of the recorded moment is the sum of mass times offset along that axis.
@@ -26,7 +23,7 @@
 - `payload` and `inertia` may each come once, in either order, between `limit` and the first `tool`. Anywhere else, or repeated, they make a bad line.
 - The step `limit N%` puts that share of the layout's limit in force, rounded down, until another such step is allowed. Shares don't compound, and a tool change doesn't end one. The payload and the inertia limit aren't lowered.
 - N is a whole number from 0 to 100 with `%` joined to it. Like any other number it may have a sign or leading zeros, which its row leaves out. Anything else makes a bad line, and so does a percentage in a layout.
-- `limit N%` is refused if the present moment is over the new limit, or failing that, if the empty tool's is. Its refusal names the new limit, and any other step's names the one in force. The title and the `Peak` lines use the layout's.
+- `limit N%` is refused if the present moment is over the new limit, or failing that, if the empty tool's is. That's so even while held parts balance the tool, since `release-all` has to stay both allowed and safe (rules 3 and 7). Its refusal names the new limit, and any other step's names the one in force. The title and the `Peak` lines use the layout's.
 - A reason about pockets or held parts comes first, and alone. Otherwise a refusal names every rating that would be passed, in the order mass, moment, inertia.
 - The report has an `inertia` column only if inertia is rated, and peak lines only if the payload or inertia is. A peak is the greatest number in its column, at the first row that shows it, so moments that round up to the same number tie. Its percentage is rounded up, and is 0 where the rating is 0.
 - The tightest line needs a row whose limit in force is below the layout's, so a refused `limit N%`, `limit 100%` or a share of a limit of 0 doesn't bring it. It's then chosen from all the rows, even those at the full limit, by the rounded-up `moment` figure.

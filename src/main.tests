@@ -922,6 +922,14 @@ test "a lower limit that's refused gives no tightest line" with scenarios {
   })
 }
 
+test "two names on one `pocket` line make a bad line" with scenarios {
+  layout = "limit 600000\ntool twin\ncomponent plate 600 at 0 0 10\npocket left right\n"
+  with_tool(() => {
+    expect run_on(layout, "pick left 1500 at -120 0 140\n")
+      == bad_input("layout:4: {input.Problem.bad_layout_line.message}")
+  })
+}
+
 test "a reader that goes away ends the command with 3" with scenarios {
   with_tool(() => {
     process = start_command("layout picks")
