@@ -28,6 +28,8 @@ pub fn Peaks.note(edit self, step: Int, ledger: Ledger, take length: big.Nat) {
   claim @mass.follows(old @mass, step, ledger.totals.grams)
   claim @moment.follows(old @moment, step, (old length).value())
   claim @inertia.follows(old @inertia, step, ledger.totals.inertia.value())
+  claim @tightest.follows(old @tightest, step, (old length).value(), ledger.limit)
+  claim @was_limit_lowered == (old @was_limit_lowered or ledger.limit < ledger.full_limit)
 
   moment = length.to_integer()
   @mass.note(step, Integer.from_i128(ledger.totals.grams))
@@ -48,6 +50,20 @@ pub spec fn Peak.follows(self, before: Peak, step: Int, figure: Int) -> Bool {
 
 fn Peak.note(edit self, step: Int, figure: Integer) {
   if figure.compare(@figure) > 0 { self = Peak { figure, step } }
+}
+
+// Whether one figure is a greater share of its limit than another is of its own.
+pub spec fn is_greater_share(figure: Int, limit: Int, other: Int, other_limit: Int) -> Bool {
+  limit > 0 and if other_limit == 0 { figure > 0 } else { figure * other_limit > other * limit }
+}
+
+// Whether this is what `before` becomes, once a step has shown `figure` and left `limit` in force.
+pub spec fn Tightest.follows(self, before: Tightest, step: Int, figure: Int, limit: Limit) -> Bool {
+  if step == 0 or is_greater_share(figure, limit, before.figure.value(), before.limit) {
+    @figure.value() == figure and @step == step and @limit == limit
+  } else {
+    identical(self, before)
+  }
 }
 
 fn Tightest.note(edit self, step: Int, figure: Integer, limit: Limit) {
@@ -83,7 +99,7 @@ fn Tightest.line(self) -> Text {
 }
 
 // This rounds up, so that it never promises more margin than there is.
-fn percentage(figure: Integer, rating: Limit) -> Integer {
+pub fn percentage(figure: Integer, rating: Limit) -> Integer {
   claim if rating == 0 {
     result.value() == 0
   } else {

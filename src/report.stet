@@ -8,8 +8,8 @@ import ledger/loads { Limit, MassMoment, Ratings, within }
 import ./input { Layout, Step }
 import ./peaks { Peaks, has_peaks }
 import ./report_rules {
-  allows, are_followed, are_peaks, is_bare, leads_to, may_understate_inertia, number_in,
-  peak_keeps_up, shows,
+  allows, are_followed, are_peaks, is_bare, is_tightest, tightest_keeps_up, leads_to,
+  may_understate_inertia, number_in, peak_keeps_up, shows,
 }
 
 pub data Report { text: Text, has_refusal: Bool }
@@ -94,6 +94,10 @@ fn tabulate(layout: Layout, steps: [Step]) -> Table {
   claim every ledger in ledgers { ledger.limit <= layout.limit }
   claim result.has_refusal == any at, step in steps { not allows(ledgers[at], step, layout) }
   claim if has_peaks(layout.ratings) { are_peaks(result.peaks, result.rows, layout.ratings) }
+  claim if has_peaks(layout.ratings) { is_tightest(result.peaks.tightest, result.rows, ledgers) }
+  claim if has_peaks(layout.ratings) {
+    result.peaks.was_limit_lowered == any ledger in ledgers { ledger.limit < layout.limit }
+  }
 
   var ledger = Ledger.new(layout.limit, layout.ratings)
   var rows: List<List<Text>> = [headings(layout.ratings)]
@@ -124,6 +128,8 @@ fn tabulate(layout: Layout, steps: [Step]) -> Table {
           peak_keeps_up(before.inertia, peaks.inertia, rows, cells, 7)
         }
       }
+
+      proof tightest_keeps_up(before.tightest, peaks.tightest, rows, history, cells, ledger)
     }
 
     rows.push(cells)

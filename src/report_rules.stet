@@ -3,7 +3,7 @@
 import ledger { Ledger, Tool, can_carry }
 import ledger/loads { MassMoment, Ratings, within }
 import ./input { Layout, Step }
-import ./peaks { Peak, Peaks }
+import ./peaks { Peak, Peaks, Tightest, is_greater_share, percentage }
 
 // Whether each of the first `count` steps leads from its ledger to the next, which its row shows.
 pub spec fn are_followed(
@@ -153,4 +153,55 @@ pub proof fn peak_keeps_up(
     and after.follows(before, rows.size - 1, figure)
 
   claim is_peak(after, rows + [cells], column)
+}
+
+// Whether the tightest row shows that moment and leaves that limit in force, no row uses a greater
+// share, and each earlier row uses less. Both lists have one item before step 0's.
+pub spec fn is_tightest(tightest: Tightest, rows: [List<Text>], ledgers: [Ledger]) -> Bool {
+  opaque
+
+  most = tightest.figure.value()
+  if rows.size <= 1 { return true }
+  rows.size == ledgers.size
+    and 0 <= tightest.step < rows.size - 1
+    and number_in(rows[tightest.step + 1], 6) == most
+    and ledgers[tightest.step + 1].limit == tightest.limit
+    and every step in 0..rows.size - 1 {
+      limit = ledgers[step + 1].limit
+      number_in(rows[step + 1], 6) is some(moment)
+        and moment >= 0
+        and not is_greater_share(moment, limit, most, tightest.limit)
+        and (step >= tightest.step or is_greater_share(most, tightest.limit, moment, limit))
+    }
+}
+
+// The tightest row is still the tightest once it has taken note of a new row.
+pub proof fn tightest_keeps_up(
+  before: Tightest,
+  after: Tightest,
+  rows: [List<Text>],
+  ledgers: [Ledger],
+  cells: List<Text>,
+  ledger: Ledger,
+) {
+  require rows.size >= 1, rows.size == ledgers.size, is_tightest(before, rows, ledgers)
+  require number_in(cells, 6) is some(figure)
+    and figure >= 0
+    and after.follows(before, rows.size - 1, figure, ledger.limit)
+
+  claim is_tightest(after, rows + [cells], ledgers + [ledger])
+}
+
+// The harm that the tightest line is there to prevent: a row with less margin than it shows.
+pub proof fn no_row_passes_the_tightest_percentage(
+  tightest: Tightest,
+  rows: [List<Text>],
+  ledgers: [Ledger],
+  step: Int,
+) {
+  require is_tightest(tightest, rows, ledgers), 0 <= step < rows.size - 1
+
+  spec limit = ledgers[step + 1].limit
+  claim number_in(rows[step + 1], 6) is some(moment)
+    and (limit == 0 or 100 * moment <= percentage(tightest.figure, tightest.limit).value() * limit)
 }
