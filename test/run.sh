@@ -71,6 +71,8 @@ expect_text last '200001 release p0 429496729500000 0 0 0 0 refused: that pocket
 { head -n 1 layout; echo 'inertia 9223372036854775807'; tail -n +2 layout; } > rated
 expect_exit 1 "$PROGRAM" rated sequence
 expect_text out 'refused: the inertia would be 19807040605507654314838982655, which is over 9223372036854775807'
+tail -n 1 out > last
+expect_text last 'No own was given for 100000 of 100000 components and 100000 of 100000 picks,'
 
 # The same gripper tries a lower limit after each pick, which is only allowed while its parts balance.
 awk '/^pick/ { print "limit 100%\n" $0 "\nlimit 99%" }' sequence > shares
@@ -79,6 +81,16 @@ grep -c 'refused: the moment would be 9223372030412324865, which is over 9131138
 expect_text count 50000
 tail -n 1 out | tr -s ' ' > last
 expect_text last '300000 limit 99% 858993459000000 0 0 0 0 ok'
+
+# After all of those, one fast move is tighter than the peak, by less than a part in a billion.
+{ head -n 1 layout; echo 'payload 858993459000000'; tail -n +2 layout; } > rated
+printf 'release-all\nlimit 50%%\npick p0 2147483648 at 2147483647 0 0\n' >> shares
+expect_exit 1 "$PROGRAM" rated shares
+tail -n 2 out > last
+diff - last <<'END'
+Peak moment: 9223372030412324865 at step 2, 100% of 9223372036854775807.
+Tightest moment: 4611686016279904256 at step 300003, 100% of 4611686018427387903.
+END
 
 # A huge load that reaches its payload and its inertia limit exactly, and then gives it all back.
 awk 'BEGIN {
