@@ -66,6 +66,7 @@ pub spec fn Tightest.follows(self, before: Tightest, step: Int, figure: Int, lim
   }
 }
 
+// Step 0 is always kept, so that the row has its own limit even if every share is 0.
 fn Tightest.note(edit self, step: Int, figure: Integer, limit: Limit) {
   if step == 0 or @is_passed_by(figure, limit) { self = Tightest { figure, step, limit } }
 }

@@ -8,8 +8,8 @@ import ledger/loads { Limit, MassMoment, Ratings, within }
 import ./input { Layout, Step }
 import ./peaks { Peaks, has_peaks }
 import ./report_rules {
-  allows, are_followed, are_peaks, is_bare, is_tightest, tightest_keeps_up, leads_to,
-  may_understate_inertia, number_in, peak_keeps_up, shows,
+  allows, are_followed, are_peaks, is_bare, is_tightest, leads_to, may_understate_inertia,
+  number_in, peak_keeps_up, shows, tightest_keeps_up,
 }
 
 pub data Report { text: Text, has_refusal: Bool }
