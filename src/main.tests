@@ -1,21 +1,15 @@
 // These tests run the real main on a simulated machine.
 import tasks
-import server/scenarios { CommandResult, run_command, start_command, write_file }
+import server/scenarios { run_command, start_command, write_file }
 import ./plain
-
-const demo_layout: Str = embed "../demo/cell.layout"
-const demo_sequence: Str = embed "../demo/picks.sequence"
-
-fn with_tool(scene: fn()) {
-  scenarios.run(main, autostart: false, files: [("empty", "")], () => {
-    write_file("layout", demo_layout)
-    write_file("picks", demo_sequence)
-    scene()
-  })
+import ./tests/command {
+  all_allowed, bad_input, demo_layout, demo_sequence, run_on, some_refused, with_files,
 }
 
-test "the demo has one refusal, so it exits with 1" with scenarios {
-  expected = """
+with scenarios
+
+test "the demo has one refusal, so it exits with 1" {
+  expect run_on(demo_layout, demo_sequence) == some_refused("""
     Masses are in g and moments in g*mm. The wrist's limit is 600000.
     #  step           mass        x      y       z  moment  result
     0  change twin    1010        0  15000   32000   35342  ok
@@ -27,65 +21,47 @@ test "the demo has one refusal, so it exits with 1" with scenarios {
     6  change single   750        0      0   21000   21000  ok
     7  pick middle    3750        0      0  501000  501000  ok
 
-    """
-
-  with_tool(() => {
-    expect run_command("layout picks") == CommandResult { exit_code: 1, stdout: expected }
-  })
+    """)
 }
 
-test "a sequence with no steps is a bad file, at the line after the last" with scenarios {
+test "a sequence with no steps is a bad file, at the line after the last" {
   layout = "limit 600000\ntool single\ncomponent plate 600 at 0 0 10\npocket p\n"
   message = "expected a step (a lone `release-all` checks just the first tool)"
-  with_tool(() => {
-    expect run_on(layout, "") == bad_input("picks:1: {message}")
-    expect run_on(layout, "# made on the 7th\n\n  # pick p 3000 at 0 0 160\n")
-      == bad_input("picks:4: {message}")
-  })
+  expect run_on(layout, "") == bad_input("picks:1: {message}")
+  expect run_on(layout, "# made on the 7th\n\n  # pick p 3000 at 0 0 160\n")
+    == bad_input("picks:4: {message}")
 }
 
-test "a bad layout is reported before a sequence with no steps" with scenarios {
-  with_tool(() => {
-    expect run_on("limit 600000\n", "") == bad_input("layout:2: {input.Problem.no_tool.message}")
-  })
+test "a bad layout is reported before a sequence with no steps" {
+  expect run_on("limit 600000\n", "") == bad_input("layout:2: {input.Problem.no_tool.message}")
 }
 
-test "a lone `release-all` checks just the first tool" with scenarios {
-  with_tool(() => {
-    result = run_on(demo_layout, "release-all\n")
-    expect result.exit_code == 0
-    expect result.stdout.lines()[2..] == [
-      "0  change twin  1010  0  15000  32000   35342  ok",
-      "1  release-all  1010  0  15000  32000   35342  ok",
-    ]
+test "a lone `release-all` checks just the first tool" {
+  result = run_on(demo_layout, "release-all\n")
+  expect result.exit_code == 0
+  expect result.stdout.lines()[2..] == [
+    "0  change twin  1010  0  15000  32000   35342  ok",
+    "1  release-all  1010  0  15000  32000   35342  ok",
+  ]
 
-    expect run_on("limit 5\ntool t\ncomponent c 2 at 3 0 0\n", "release-all\n").exit_code == 1
-  })
+  expect run_on("limit 5\ntool t\ncomponent c 2 at 3 0 0\n", "release-all\n").exit_code == 1
 }
 
-test "a drawn cell's report and exit code agree with the plain version" (cell: plain.Cell)
-    with scenarios {
-  with_tool(() => {
-    write_file("layout", cell.layout_file())
-    write_file("picks", cell.sequence_file())
-    result = run_command("layout picks")
-    expected = cell.expected_lines()
-    expect plain.without_padding(result.stdout) == expected
-    if cell.steps.is_empty() {
-      expect result == bad_input("picks:1: {input.Problem.no_step.message}")
-    } else {
-      expect result.exit_code == if plain.has_refusal(expected) { 1 } else { 0 }
-      expect result.stderr == ""
-    }
-  })
+test "a drawn cell's report and exit code agree with the plain version" (cell: plain.Cell) {
+  result = run_on(cell.layout_file(), cell.sequence_file())
+  expected = cell.expected_lines()
+  expect plain.without_padding(result.stdout) == expected
+  if cell.steps.is_empty() {
+    expect result == bad_input("picks:1: {input.Problem.no_step.message}")
+  } else {
+    expect result.exit_code == if plain.has_refusal(expected) { 1 } else { 0 }
+    expect result.stderr == ""
+  }
 }
 
-fn bad_input(message: Str) -> CommandResult {
-  CommandResult { exit_code: 2, stderr: "load-ledger: {message}\n" }
-}
-
-test "bad input exits with 2, and reports no steps" with scenarios {
-  with_tool(() => {
+test "bad input exits with 2, and reports no steps" {
+  with_files(demo_layout, demo_sequence, () => {
+    write_file("empty", "")
     write_file("typo", "release-all\nchange twim\n")
     expect run_command("layout typo") == bad_input("typo:2: the layout has no tool with that name")
     expect run_command("empty picks")
@@ -98,26 +74,18 @@ test "bad input exits with 2, and reports no steps" with scenarios {
   })
 }
 
-fn run_on(layout: Str, sequence: Str) -> CommandResult {
-  write_file("layout", layout)
-  write_file("picks", sequence)
-  run_command("layout picks")
-}
-
 const grip_layout: Str = "limit 600000\ntool grip#1\ncomponent plate 600 at 0 0 10\npocket p\n"
 const twin_tool: Str = "tool twin\ncomponent plate 600 at 0 0 10\npocket left\npocket right\n"
 
-test "a change to grip#2 doesn't fit grip#1" with scenarios {
-  with_tool(() => {
-    expect run_on(grip_layout, "change grip#2\npick p 3000 at 0 0 190\n")
-      == bad_input("picks:1: the layout has no tool with that name")
-  })
+test "a change to grip#2 doesn't fit grip#1" {
+  expect run_on(grip_layout, "change grip#2\npick p 3000 at 0 0 190\n")
+    == bad_input("picks:1: the layout has no tool with that name")
 }
 
-test "each numbered tool is judged with its own masses" with scenarios {
+test "each numbered tool is judged with its own masses" {
   layout = grip_layout + "tool grip#2\ncomponent plate 900 at 0 0 40\npocket p\n"
   sequence = "pick p 3000 at 0 0 190\nrelease p\nchange grip#2\npick p 3000 at 0 0 190\n"
-  expected = """
+  expect run_on(layout, sequence) == some_refused("""
     Masses are in g and moments in g*mm. The wrist's limit is 600000.
     #  step           mass  x  y       z  moment  result
     0  change grip#1   600  0  0    6000    6000  ok
@@ -126,14 +94,10 @@ test "each numbered tool is judged with its own masses" with scenarios {
     3  change grip#2   900  0  0   36000   36000  ok
     4  pick p          900  0  0   36000   36000  refused: the moment would be 606000, which is over 600000
 
-    """
-
-  with_tool(() => {
-    expect run_on(layout, sequence) == CommandResult { exit_code: 1, stdout: expected }
-  })
+    """)
 }
 
-test "p, p# and p#1 are three names, and a comment may follow each" with scenarios {
+test "p, p# and p#1 are three names, and a comment may follow each" {
   layout = """
     #cell 4
     limit 600000 #g*mm
@@ -154,7 +118,7 @@ test "p, p# and p#1 are three names, and a comment may follow each" with scenari
 
     """
 
-  expected = """
+  expect run_on(layout, sequence) == all_allowed("""
     Masses are in g and moments in g*mm. The wrist's limit is 600000.
     #  step         mass  x  y      z  moment  result
     0  change grip   160  0  0  16000   16000  ok
@@ -163,16 +127,12 @@ test "p, p# and p#1 are three names, and a comment may follow each" with scenari
     3  pick p#1      860  0  0  86000   86000  ok
     4  release p#    660  0  0  66000   66000  ok
 
-    """
-
-  with_tool(() => {
-    expect run_on(layout, sequence) == CommandResult { exit_code: 0, stdout: expected }
-  })
+    """)
 }
 
-test "`change twin #2` fits twin, but `release left#2` leaves left alone" with scenarios {
+test "`change twin #2` fits twin, but `release left#2` leaves left alone" {
   sequence = "change twin #2\npick left 1500 at 0 0 140\nrelease left#2\n"
-  expected = """
+  expect run_on("limit 600000\n" + twin_tool, sequence) == some_refused("""
     Masses are in g and moments in g*mm. The wrist's limit is 600000.
     #  step            mass  x  y       z  moment  result
     0  change twin      600  0  0    6000    6000  ok
@@ -180,31 +140,22 @@ test "`change twin #2` fits twin, but `release left#2` leaves left alone" with s
     2  pick left       2100  0  0  216000  216000  ok
     3  release left#2  2100  0  0  216000  216000  refused: this tool has no such pocket
 
-    """
-
-  with_tool(() => {
-    expect run_on("limit 600000\n" + twin_tool, sequence)
-      == CommandResult { exit_code: 1, stdout: expected }
-  })
+    """)
 }
 
-test "a number or a keyword with # joined to it makes a bad line" with scenarios {
-  with_tool(() => {
-    expect run_on("limit 600000#note\n" + twin_tool, "")
-      == bad_input("layout:1: {input.Problem.bad_limit.message}")
-    expect run_on("limit 600000\n" + twin_tool, "pick left 1500 at 0 0 140\nrelease-all#done\n")
-      == bad_input("picks:2: {input.Problem.bad_step.message}")
-  })
+test "a number or a keyword with # joined to it makes a bad line" {
+  expect run_on("limit 600000#note\n" + twin_tool, "")
+    == bad_input("layout:1: {input.Problem.bad_limit.message}")
+  expect run_on("limit 600000\n" + twin_tool, "pick left 1500 at 0 0 140\nrelease-all#done\n")
+    == bad_input("picks:2: {input.Problem.bad_step.message}")
 }
 
-test "a comment after a numbered name can't hide a step" with scenarios {
-  with_tool(() => {
-    expect run_on(grip_layout, "change grip#1 # first\rpick p 9000 at 500 0 0\n")
-      == bad_input("picks:1: {input.Problem.break_in_comment.message}")
-  })
+test "a comment after a numbered name can't hide a step" {
+  expect run_on(grip_layout, "change grip#1 # first\rpick p 9000 at 500 0 0\n")
+    == bad_input("picks:1: {input.Problem.break_in_comment.message}")
 }
 
-test "a heavy part close to the flange is judged by the payload" with scenarios {
+test "a heavy part close to the flange is judged by the payload" {
   layout = """
     limit 600000
     payload 5000
@@ -223,7 +174,7 @@ test "a heavy part close to the flange is judged by the payload" with scenarios 
 
     """
 
-  expected = """
+  expect run_on(layout, sequence) == some_refused("""
     Masses are in g and moments in g*mm. The wrist's limit is 600000. Its payload is 5000.
     #  step           mass  x  y       z  moment  result
     0  change single   600  0  0    6000    6000  ok
@@ -235,14 +186,10 @@ test "a heavy part close to the flange is judged by the payload" with scenarios 
     Peak mass: 5000 at step 3, 100% of 5000.
     Peak moment: 534000 at step 5, 89% of 600000.
 
-    """
-
-  with_tool(() => {
-    expect run_on(layout, sequence) == CommandResult { exit_code: 1, stdout: expected }
-  })
+    """)
 }
 
-test "parts that balance are judged by their inertia" with scenarios {
+test "parts that balance are judged by their inertia" {
   layout = """
     limit 600000
     inertia 150000000
@@ -263,7 +210,7 @@ test "parts that balance are judged by their inertia" with scenarios {
 
     """
 
-  expected = """
+  expect run_on(layout, sequence) == some_refused("""
     Masses are in g and moments in g*mm. The wrist's limit is 600000. Its inertia limit is 150000000 g*mm^2.
     #  step           mass        x       y       z  moment    inertia  result
     0  change wide     900        0       0    9000    9000   18750000  ok
@@ -277,15 +224,10 @@ test "parts that balance are judged by their inertia" with scenarios {
     Peak inertia: 150000000 at step 4, 100% of 150000000.
     No own was given for 0 of 1 components and 2 of 4 picks, so the inertia may be understated.
 
-    """
-
-  with_tool(() => {
-    expect run_on(layout, sequence) == CommandResult { exit_code: 1, stdout: expected }
-  })
+    """)
 }
 
-test "a refusal names every rating passed, unless a pocket or a held part is the reason"
-    with scenarios {
+test "a refusal names every rating passed, unless a pocket or a held part is the reason" {
   layout = """
     limit 600000
     inertia 150000000
@@ -311,7 +253,7 @@ test "a refusal names every rating passed, unless a pocket or a held part is the
 
     """
 
-  expected = """
+  expect run_on(layout, sequence) == some_refused("""
     Masses are in g and moments in g*mm. The wrist's limit is 600000. Its payload is 5000. Its inertia limit is 150000000 g*mm^2.
     #  step          mass        x  y     z  moment   inertia  result
     0  change twin    600        0  0  6000    6000         0  ok
@@ -328,14 +270,10 @@ test "a refusal names every rating passed, unless a pocket or a held part is the
     Peak inertia: 60000000 at step 1, 40% of 150000000.
     No own was given for 2 of 2 components and 5 of 5 picks, so the inertia may be understated.
 
-    """
-
-  with_tool(() => {
-    expect run_on(layout, sequence) == CommandResult { exit_code: 1, stdout: expected }
-  })
+    """)
 }
 
-test "an empty tool has to meet every rating, and zero is one" with scenarios {
+test "an empty tool has to meet every rating, and zero is one" {
   layout = """
     limit 600000
     payload 1000
@@ -361,7 +299,7 @@ test "an empty tool has to meet every rating, and zero is one" with scenarios {
 
     """
 
-  expected = """
+  expect run_on(layout, sequence) == some_refused("""
     Masses are in g and moments in g*mm. The wrist's limit is 600000. Its payload is 1000. Its inertia limit is 0 g*mm^2.
     #  step          mass  x  y      z  moment  inertia  result
     0  change heavy     0  0  0      0       0        0  refused: the mass would be 1001, which is over 1000
@@ -375,14 +313,10 @@ test "an empty tool has to meet every rating, and zero is one" with scenarios {
     Peak inertia: 0 at step 0, 0% of 0.
     No own was given for 4 of 4 components and 1 of 3 picks, so the inertia may be understated.
 
-    """
-
-  with_tool(() => {
-    expect run_on(layout, sequence) == CommandResult { exit_code: 1, stdout: expected }
-  })
+    """)
 }
 
-test "a release is still refused if the rest need it for balance" with scenarios {
+test "a release is still refused if the rest need it for balance" {
   layout = """
     limit 300000
     payload 7000
@@ -404,7 +338,7 @@ test "a release is still refused if the rest need it for balance" with scenarios
 
     """
 
-  expected = """
+  expect run_on(layout, sequence) == some_refused("""
     Masses are in g and moments in g*mm. The wrist's limit is 300000. Its payload is 7000. Its inertia limit is 300000000 g*mm^2.
     #  step         mass        x  y  z  moment    inertia  result
     0  change trio   500        0  0  0       0    2000000  ok
@@ -418,14 +352,10 @@ test "a release is still refused if the rest need it for balance" with scenarios
     Peak inertia: 182000000 at step 3, 61% of 300000000.
     No own was given for 0 of 1 components and 3 of 3 picks, so the inertia may be understated.
 
-    """
-
-  with_tool(() => {
-    expect run_on(layout, sequence) == CommandResult { exit_code: 1, stdout: expected }
-  })
+    """)
 }
 
-test "the largest ratings and inertias are judged exactly" with scenarios {
+test "the largest ratings and inertias are judged exactly" {
   layout = """
     limit 9223372036854775807
     payload 9223372036854775807
@@ -446,7 +376,7 @@ test "the largest ratings and inertias are judged exactly" with scenarios {
 
     """
 
-  expected = """
+  expect run_on(layout, sequence) == some_refused("""
     Masses are in g and moments in g*mm. The wrist's limit is 9223372036854775807. Its payload is 9223372036854775807. Its inertia limit is 9223372036854775807 g*mm^2.
     #  step         mass  x  y  z  moment              inertia  result
     0  change bare     0  0  0  0       0                    0  ok
@@ -459,14 +389,10 @@ test "the largest ratings and inertias are judged exactly" with scenarios {
     Peak inertia: 9223372036854775807 at step 3, 100% of 9223372036854775807.
     No own was given for 0 of 2 components and 1 of 2 picks, so the inertia may be understated.
 
-    """
-
-  with_tool(() => {
-    expect run_on(layout, sequence) == CommandResult { exit_code: 1, stdout: expected }
-  })
+    """)
 }
 
-test "`own` changes nothing in the report of a wrist with neither rating" with scenarios {
+test "`own` changes nothing in the report of a wrist with neither rating" {
   layout = """
     limit 600000
     tool single
@@ -476,20 +402,16 @@ test "`own` changes nothing in the report of a wrist with neither rating" with s
     """
 
   sequence = "pick p 50000 at 0 0 10 own 9223372036854775807\n"
-  expected = """
+  expect run_on(layout, sequence) == all_allowed("""
     Masses are in g and moments in g*mm. The wrist's limit is 600000.
     #  step            mass  x  y       z  moment  result
     0  change single    600  0  0    6000    6000  ok
     1  pick p         50600  0  0  506000  506000  ok
 
-    """
-
-  with_tool(() => {
-    expect run_on(layout, sequence) == CommandResult { exit_code: 0, stdout: expected }
-  })
+    """)
 }
 
-test "a rating after the first tool makes a bad line" with scenarios {
+test "a rating after the first tool makes a bad line" {
   layout = """
     limit 600000
     inertia 150000000
@@ -501,9 +423,7 @@ test "a rating after the first tool makes a bad line" with scenarios {
     """
 
   sequence = "pick p 100 at 0 0 10\n"
-  with_tool(() => {
-    expect run_on(layout, sequence) == bad_input("layout:4: {input.Problem.late_rating.message}")
-  })
+  expect run_on(layout, sequence) == bad_input("layout:4: {input.Problem.late_rating.message}")
 }
 
 const cupped_tool: Str = """
@@ -517,7 +437,7 @@ const cupped_tool: Str = """
 
   """
 
-test "a fast transfer is taken at 60%, and the slow moves at 100%" with scenarios {
+test "a fast transfer is taken at 60%, and the slow moves at 100%" {
   layout = "limit 600000\n" + cupped_tool
   sequence = """
     pick left 1500 at -120 0 140
@@ -529,7 +449,7 @@ test "a fast transfer is taken at 60%, and the slow moves at 100%" with scenario
 
     """
 
-  expected = """
+  expect run_on(layout, sequence) == all_allowed("""
     Masses are in g and moments in g*mm. The wrist's limit is 600000.
     #  step          mass        x      y       z  moment  result
     0  change twin   1010        0  15000   32000   35342  ok
@@ -540,14 +460,10 @@ test "a fast transfer is taken at 60%, and the slow moves at 100%" with scenario
     5  pick left     2510  -180000  15000  242000  301976  ok
     6  pick right    4010        0  15000  452000  452249  ok
 
-    """
-
-  with_tool(() => {
-    expect run_on(layout, sequence) == CommandResult { exit_code: 0, stdout: expected }
-  })
+    """)
 }
 
-test "a refusal names the limit in force, and a refused limit leaves it as it was" with scenarios {
+test "a refusal names the limit in force, and a refused limit leaves it as it was" {
   layout = "limit 600000\n" + cupped_tool
   sequence = """
     limit 60%
@@ -561,7 +477,7 @@ test "a refusal names the limit in force, and a refused limit leaves it as it wa
 
     """
 
-  expected = """
+  expect run_on(layout, sequence) == some_refused("""
     Masses are in g and moments in g*mm. The wrist's limit is 600000.
     #  step          mass        x      y       z  moment  result
     0  change twin   1010        0  15000   32000   35342  ok
@@ -574,14 +490,10 @@ test "a refusal names the limit in force, and a refused limit leaves it as it wa
     7  release left  2510   180000  15000  242000  301976  ok
     8  pick left     2510   180000  15000  242000  301976  refused: the moment would be 480834, which is over 480000
 
-    """
-
-  with_tool(() => {
-    expect run_on(layout, sequence) == CommandResult { exit_code: 1, stdout: expected }
-  })
+    """)
 }
 
-test "a share is rounded down, doesn't compound, and judges releases too" with scenarios {
+test "a share is rounded down, doesn't compound, and judges releases too" {
   layout = "limit 1999\ntool t\npocket a\npocket b\n"
   sequence = """
     limit 50%
@@ -601,7 +513,7 @@ test "a share is rounded down, doesn't compound, and judges releases too" with s
 
     """
 
-  expected = """
+  expect run_on(layout, sequence) == some_refused("""
     Masses are in g and moments in g*mm. The wrist's limit is 1999.
      #  step        mass     x  y  z  moment  result
      0  change t       0     0  0  0       0  ok
@@ -620,14 +532,10 @@ test "a share is rounded down, doesn't compound, and judges releases too" with s
     13  pick a         5     0  0  0       0  ok
     14  pick b         5     0  0  0       0  refused: the moment would be 1, which is over 0
 
-    """
-
-  with_tool(() => {
-    expect run_on(layout, sequence) == CommandResult { exit_code: 1, stdout: expected }
-  })
+    """)
 }
 
-test "a lowered limit judges tool changes, and outlasts them" with scenarios {
+test "a lowered limit judges tool changes, and outlasts them" {
   layout = """
     limit 100000
     tool light
@@ -650,7 +558,7 @@ test "a lowered limit judges tool changes, and outlasts them" with scenarios {
 
     """
 
-  expected = """
+  expect run_on(layout, sequence) == some_refused("""
     Masses are in g and moments in g*mm. The wrist's limit is 100000.
     #  step          mass  x  y      z  moment  result
     0  change light   500  0  0  10000   10000  ok
@@ -662,14 +570,10 @@ test "a lowered limit judges tool changes, and outlasts them" with scenarios {
     6  change long    400  0  0  60000   60000  ok
     7  limit 59%      400  0  0  60000   60000  refused: the moment would be 60000, which is over 59000
 
-    """
-
-  with_tool(() => {
-    expect run_on(layout, sequence) == CommandResult { exit_code: 1, stdout: expected }
-  })
+    """)
 }
 
-test "a share leaves the other ratings, the title and the peaks alone" with scenarios {
+test "a share leaves the other ratings, the title and the peaks alone" {
   layout = "limit 600000\npayload 5000\ninertia 150000000\n" + cupped_tool
   sequence = """
     limit 60%
@@ -680,7 +584,7 @@ test "a share leaves the other ratings, the title and the peaks alone" with scen
 
     """
 
-  expected = """
+  expect run_on(layout, sequence) == some_refused("""
     Masses are in g and moments in g*mm. The wrist's limit is 600000. Its payload is 5000. Its inertia limit is 150000000 g*mm^2.
     #  step         mass       x      y       z  moment   inertia  result
     0  change twin  1010       0  15000   32000   35342   3204000  ok
@@ -695,14 +599,10 @@ test "a share leaves the other ratings, the title and the peaks alone" with scen
     Peak inertia: 17364000 at step 5, 12% of 150000000.
     No own was given for 4 of 4 components and 3 of 3 picks, so the inertia may be understated.
 
-    """
-
-  with_tool(() => {
-    expect run_on(layout, sequence) == CommandResult { exit_code: 1, stdout: expected }
-  })
+    """)
 }
 
-test "a share of the largest limit is exact" with scenarios {
+test "a share of the largest limit is exact" {
   layout = "limit 9223372036854775807\ntool t\npocket p\n"
   sequence = """
     limit 99%
@@ -712,7 +612,7 @@ test "a share of the largest limit is exact" with scenarios {
 
     """
 
-  expected = """
+  expect run_on(layout, sequence) == some_refused("""
     Masses are in g and moments in g*mm. The wrist's limit is 9223372036854775807.
     #  step              mass                    x  y  z               moment  result
     0  change t             0                    0  0  0                    0  ok
@@ -721,24 +621,18 @@ test "a share of the largest limit is exact" with scenarios {
     3  limit 100%           0                    0  0  0                    0  ok
     4  pick p      4294967295  9223372030412324865  0  0  9223372030412324865  ok
 
-    """
-
-  with_tool(() => {
-    expect run_on(layout, sequence) == CommandResult { exit_code: 1, stdout: expected }
-  })
+    """)
 }
 
-test "a limit that's over 100%, or has no %, makes a bad line" with scenarios {
+test "a limit that's over 100%, or has no %, makes a bad line" {
   layout = "limit 600000\n" + cupped_tool
   message = input.Problem.bad_percentage.message
-  with_tool(() => {
-    expect run_on(layout, "limit 100%\nlimit 101%\n") == bad_input("picks:2: {message}")
-    expect run_on(layout, "pick left 1500 at -120 0 140\n\nlimit 60\n")
-      == bad_input("picks:3: {message}")
-  })
+  expect run_on(layout, "limit 100%\nlimit 101%\n") == bad_input("picks:2: {message}")
+  expect run_on(layout, "pick left 1500 at -120 0 140\n\nlimit 60\n")
+    == bad_input("picks:3: {message}")
 }
 
-test "a plate with no `own` counts as a point, and the report says so" with scenarios {
+test "a plate with no `own` counts as a point, and the report says so" {
   layout = """
     limit 600000
     inertia 150000000
@@ -748,7 +642,7 @@ test "a plate with no `own` counts as a point, and the report says so" with scen
     """
 
   sequence = "pick p 10000 at 0 0 50\n"
-  expected = """
+  expect run_on(layout, sequence) == all_allowed("""
     Masses are in g and moments in g*mm. The wrist's limit is 600000. Its inertia limit is 150000000 g*mm^2.
     #  step       mass  x  y       z  moment  inertia  result
     0  change t      0  0  0       0       0        0  ok
@@ -757,14 +651,10 @@ test "a plate with no `own` counts as a point, and the report says so" with scen
     Peak inertia: 0 at step 0, 0% of 150000000.
     No own was given for 0 of 0 components and 1 of 1 picks, so the inertia may be understated.
 
-    """
-
-  with_tool(() => {
-    expect run_on(layout, sequence) == CommandResult { exit_code: 0, stdout: expected }
-  })
+    """)
 }
 
-test "the tightest line shows that a fast move had no margin left" with scenarios {
+test "the tightest line shows that a fast move had no margin left" {
   layout = """
     limit 1000
     payload 100
@@ -774,7 +664,7 @@ test "the tightest line shows that a fast move had no margin left" with scenario
     """
 
   sequence = "limit 50%\npick p 5 at 100 0 0\n"
-  expected = """
+  expect run_on(layout, sequence) == all_allowed("""
     Masses are in g and moments in g*mm. The wrist's limit is 1000. Its payload is 100.
     #  step       mass    x  y  z  moment  result
     0  change t      0    0  0  0       0  ok
@@ -784,14 +674,10 @@ test "the tightest line shows that a fast move had no margin left" with scenario
     Peak moment: 500 at step 2, 50% of 1000.
     Tightest moment: 500 at step 2, 100% of 500.
 
-    """
-
-  with_tool(() => {
-    expect run_on(layout, sequence) == CommandResult { exit_code: 0, stdout: expected }
-  })
+    """)
 }
 
-test "the tightest line follows the moment's peak, and the warning comes last" with scenarios {
+test "the tightest line follows the moment's peak, and the warning comes last" {
   layout = """
     limit 600000
     payload 5000
@@ -816,7 +702,7 @@ test "the tightest line follows the moment's peak, and the warning comes last" w
 
     """
 
-  expected = """
+  expect run_on(layout, sequence) == some_refused("""
     Masses are in g and moments in g*mm. The wrist's limit is 600000. Its payload is 5000. Its inertia limit is 150000000 g*mm^2.
     #  step           mass  x  y       z  moment   inertia  result
     0  change single   750  0  0   21000   21000   4000000  ok
@@ -833,14 +719,10 @@ test "the tightest line follows the moment's peak, and the warning comes last" w
     Peak inertia: 24000000 at step 1, 16% of 150000000.
     No own was given for 1 of 3 components and 2 of 4 picks, so the inertia may be understated.
 
-    """
-
-  with_tool(() => {
-    expect run_on(layout, sequence) == CommandResult { exit_code: 1, stdout: expected }
-  })
+    """)
 }
 
-test "the largest shares are compared exactly, and a share of a limit of 0 is 0" with scenarios {
+test "the largest shares are compared exactly, and a share of a limit of 0 is 0" {
   layout = """
     limit 9000000000000000000
     payload 4294967295
@@ -862,7 +744,7 @@ test "the largest shares are compared exactly, and a share of a limit of 0 is 0"
 
     """
 
-  expected = """
+  expect run_on(layout, sequence) == all_allowed("""
     Masses are in g and moments in g*mm. The wrist's limit is 9000000000000000000. Its payload is 4294967295.
     #  step              mass                    x  y  z               moment  result
     0  change t             0                    0  0  0                    0  ok
@@ -879,14 +761,10 @@ test "the largest shares are compared exactly, and a share of a limit of 0 is 0"
     Peak moment: 8000000008000000000 at step 9, 89% of 9000000000000000000.
     Tightest moment: 2000000002000000000 at step 6, 89% of 2250000000000000000.
 
-    """
-
-  with_tool(() => {
-    expect run_on(layout, sequence) == CommandResult { exit_code: 0, stdout: expected }
-  })
+    """)
 }
 
-test "a lower limit that's refused gives no tightest line" with scenarios {
+test "a lower limit that's refused gives no tightest line" {
   layout = """
     limit 1000
     inertia 200000
@@ -904,7 +782,7 @@ test "a lower limit that's refused gives no tightest line" with scenarios {
 
     """
 
-  expected = """
+  expect run_on(layout, sequence) == some_refused("""
     Masses are in g and moments in g*mm. The wrist's limit is 1000. Its inertia limit is 200000 g*mm^2.
     #  step         mass    x  y  z  moment  inertia  result
     0  change t        8  800  0  0     800    80000  ok
@@ -915,23 +793,17 @@ test "a lower limit that's refused gives no tightest line" with scenarios {
     Peak moment: 800 at step 0, 80% of 1000.
     Peak inertia: 160050 at step 1, 81% of 200000.
 
-    """
-
-  with_tool(() => {
-    expect run_on(layout, sequence) == CommandResult { exit_code: 1, stdout: expected }
-  })
+    """)
 }
 
-test "two names on one `pocket` line make a bad line" with scenarios {
+test "two names on one `pocket` line make a bad line" {
   layout = "limit 600000\ntool twin\ncomponent plate 600 at 0 0 10\npocket left right\n"
-  with_tool(() => {
-    expect run_on(layout, "pick left 1500 at -120 0 140\n")
-      == bad_input("layout:4: {input.Problem.bad_layout_line.message}")
-  })
+  expect run_on(layout, "pick left 1500 at -120 0 140\n")
+    == bad_input("layout:4: {input.Problem.bad_layout_line.message}")
 }
 
-test "a reader that goes away ends the command with 3" with scenarios {
-  with_tool(() => {
+test "a reader that goes away ends the command with 3" {
+  with_files(demo_layout, demo_sequence, () => {
     process = start_command("layout picks")
     process.close_output()
     expect process.wait_for_exit(1m) == 3
