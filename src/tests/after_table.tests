@@ -27,6 +27,35 @@ test "the tightest line shows that a fast move had no margin left" {
     """)
 }
 
+test "the peak and the tightest line may both be a row from before the limit was lowered" {
+  layout = "limit 10\npayload 3\ntool t\npocket p\n"
+  sequence = """
+    pick p 1 at 7 1 0
+    release p
+    pick p 1 at 8 0 0
+    release p
+    limit 50%
+    pick p 2 at 2 0 0
+
+    """
+
+  expect run_on(layout, sequence) == all_allowed("""
+    Masses are in g and moments in g*mm. The wrist's limit is 10. Its payload is 3.
+    #  step       mass  x  y  z  moment  result
+    0  change t      0  0  0  0       0  ok
+    1  pick p        1  7  1  0       8  ok
+    2  release p     0  0  0  0       0  ok
+    3  pick p        1  8  0  0       8  ok
+    4  release p     0  0  0  0       0  ok
+    5  limit 50%     0  0  0  0       0  ok
+    6  pick p        2  4  0  0       4  ok
+    Peak mass: 2 at step 6, 67% of 3.
+    Peak moment: 8 at step 1, 80% of 10.
+    Tightest moment: 8 at step 1, 80% of 10.
+
+    """)
+}
+
 test "the largest shares are compared exactly, and a share of a limit of 0 is 0" {
   layout = """
     limit 9000000000000000000
@@ -119,6 +148,30 @@ test "a plate with no `own` counts as a point, and the report says so" {
     Peak moment: 500000 at step 1, 84% of 600000.
     Peak inertia: 0 at step 0, 0% of 150000000.
     No own was given for 0 of 0 components and 1 of 1 picks, so the inertia may be understated.
+
+    """)
+}
+
+test "a tool that no step fits isn't judged, but the warning counts its components" {
+  layout = """
+    limit 1000
+    inertia 5000
+    tool t
+    component cup 10 at 10 20 0
+    tool heavy
+    component plate 2000 at 0 0 10 own 0
+
+    """
+
+  sequence = "release-all\n"
+  expect run_on(layout, sequence) == all_allowed("""
+    Masses are in g and moments in g*mm. The wrist's limit is 1000. Its inertia limit is 5000 g*mm^2.
+    #  step         mass    x    y  z  moment  inertia  result
+    0  change t       10  100  200  0     224     5000  ok
+    1  release-all    10  100  200  0     224     5000  ok
+    Peak moment: 224 at step 0, 23% of 1000.
+    Peak inertia: 5000 at step 0, 100% of 5000.
+    No own was given for 1 of 2 components and 0 of 0 picks, so the inertia may be understated.
 
     """)
 }

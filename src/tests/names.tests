@@ -8,6 +8,41 @@ with scenarios
 const grip_layout: Str = "limit 600000\ntool grip#1\ncomponent plate 600 at 0 0 10\npocket p\n"
 const twin_tool: Str = "tool twin\ncomponent plate 600 at 0 0 10\npocket left\npocket right\n"
 
+test "p and P are two pockets, and releasing p never removes the component p" {
+  layout = """
+    limit 1000
+    tool t
+    component camera 100 at 50 0 0
+    component p 250 at -20 0 0
+    pocket p
+    pocket P
+
+    """
+
+  sequence = """
+    release p
+    pick P 10 at 60 80 0
+    release p
+    pick p 1 at 0 0 1
+    release P
+    release-all
+
+    """
+
+  expect run_on(layout, sequence) == some_refused("""
+    Masses are in g and moments in g*mm. The wrist's limit is 1000.
+    #  step         mass    x    y  z  moment  result
+    0  change t      350    0    0  0       0  ok
+    1  release p     350    0    0  0       0  refused: that pocket is empty
+    2  pick P        360  600  800  0    1000  ok
+    3  release p     360  600  800  0    1000  refused: that pocket is empty
+    4  pick p        360  600  800  0    1000  refused: the moment would be 1001, which is over 1000
+    5  release P     350    0    0  0       0  ok
+    6  release-all   350    0    0  0       0  ok
+
+    """)
+}
+
 test "a change to grip#2 doesn't fit grip#1" {
   expect run_on(grip_layout, "change grip#2\npick p 3000 at 0 0 190\n")
     == bad_input("picks:1: the layout has no tool with that name")
