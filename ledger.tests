@@ -9,9 +9,8 @@ fn totals(grams: Int, x: Int, y: Int = 0, z: Int = 0, inertia: Int = 0) -> Total
 }
 
 fn tool_of(components: [Entry]) -> Tool {
-  var tool = Tool { pockets: Set.of(["a", "b", "c"]) }
-  for index, entry in components { tool.components["component {index}"] = entry }
-  tool
+  named = List.filled_by(components.size, index => ("component {index}", components[index]))
+  Tool.new(named, pockets: ["a", "b", "c"])
 }
 
 test "a second cup is counted, or is refused by its name" {

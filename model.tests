@@ -84,9 +84,9 @@ fn Load.entry(self) -> Entry {
 fn is_taken(edit ledger: Ledger, step: Step) -> Bool {
   match step {
     :change(loads, has_c) => {
-      var tool = Tool { pockets: Set.of(["a", "b"]) }
-      if has_c { tool.pockets.add("c") }
-      for index, load in loads { tool.components["{index}"] = load.entry() }
+      components = List.filled_by(loads.size, index => ("{index}", loads[index].entry()))
+      pockets: List<Text> = if has_c { ["a", "b", "c"] } else { ["a", "b"] }
+      tool = Tool.new(components, pockets)
       ledger.change_tool(tool) catch _ { return false }
     }
     :pick(pocket, load) => ledger.pick(pocket.name, load.entry()) catch _ { return false }

@@ -12,7 +12,7 @@ test "a layout reads back, with comments, blank lines and CR LF" (limit: Limit, 
     ].join("\r\n")
   )
 
-  single = Tool { components: Map.of_pairs([("cup", cup)]), pockets: Set.of(["middle"]) }
+  single = Tool.new([("cup", cup)], ["middle"])
   expect layout == Layout { limit, tools: Map.of_pairs([("single", single), ("bare", Tool {})]) }
 }
 
@@ -177,7 +177,7 @@ test "each name is read in full, with or without a comment" (pieces: List<Piece>
   load = "{part.grams} at {part.offset.x} {part.offset.y} {part.offset.z} own {part.own}"
   layout_lines = ["limit 5", "tool {name}", "component {name} {load}", "pocket {name}", ""]
   layout = parse_layout(layout_lines.join(tail + "\n"))
-  tool = Tool { components: Map.of_pairs([(name, part)]), pockets: Set.of([name]) }
+  tool = Tool.new([(name, part)], [name])
   expect layout.tools == Map.of_pairs([(name, tool)])
 
   step_lines = ["change {name}", "pick {name} {load}", "release {name}", ""]
