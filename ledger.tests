@@ -8,10 +8,36 @@ fn totals(grams: Int, x: Int, y: Int = 0, z: Int = 0, inertia: Int = 0) -> Total
   Totals { grams, moment: MassMoment { x, y, z }, inertia: Inertia.of(inertia) }
 }
 
+fn over(grams: i128? = none, moment: MassMoment? = none, inertia: Int? = none) -> Refusal {
+  :over_ratings(Overload { grams, moment, inertia: inertia.map(n => Inertia.of(n)) })
+}
+
 fn tool_of(components: [Entry]) -> Tool {
   named = List.filled_by(components.size, index => ("component {index}", components[index]))
   Tool.new(named, pockets: ["a", "b", "c"])
 }
+
+// Its tool weighs 100 g and is balanced, and it has the pockets a, b and c.
+fn gripper(limit: Limit, ratings: Ratings = Ratings {}) -> Ledger {
+  var ledger = Ledger.new(limit, ratings)
+  ledger.change_tool(tool_of([at(100, 0)]))
+  ledger
+}
+
+// Returns why a pick is refused, having seen that asking says the same, and that nothing changes.
+fn refusal_of(before: Ledger, part: Entry) -> Refusal? {
+  var ledger = copy before
+  ledger.pick("b", part) catch refusal {
+    expect before.check_pick("b", part) fails refusal
+    expect ledger == before
+    return refusal
+  }
+
+  expect before.check_pick("b", part) == ledger.totals
+  none
+}
+
+// --- Building a tool ---
 
 test "a second cup is counted, or is refused by its name" {
   cup = at(8, 0, 0, 100)
@@ -36,6 +62,8 @@ test "distinct names give the same tool as a Map and a Set do" (cup: Entry, plat
   }
 }
 
+// --- Tool changes ---
+
 test "a tool change replaces the old tool's load" {
   var ledger = Ledger.new(1000)
   expect ledger.totals == totals(0, 0)
@@ -58,12 +86,7 @@ test "a tool is judged with its counterweight" {
     == totals(60, 0, inertia: 3_000_000)
 }
 
-// Its tool weighs 100 g and is balanced, and it has the pockets a, b and c.
-fn gripper(limit: Limit, ratings: Ratings = Ratings {}) -> Ledger {
-  var ledger = Ledger.new(limit, ratings)
-  ledger.change_tool(tool_of([at(100, 0)]))
-  ledger
-}
+// --- Picks and releases ---
 
 test "a pick may reach the limit, but not pass it" {
   var ledger = gripper(500)
@@ -113,22 +136,7 @@ test "parts that balance each other can only be released together" {
   expect ledger == gripper(10)
 }
 
-fn over(grams: i128? = none, moment: MassMoment? = none, inertia: Int? = none) -> Refusal {
-  :over_ratings(Overload { grams, moment, inertia: inertia.map(n => Inertia.of(n)) })
-}
-
-// Returns why a pick is refused, having seen that asking says the same, and that nothing changes.
-fn refusal_of(before: Ledger, part: Entry) -> Refusal? {
-  var ledger = copy before
-  ledger.pick("b", part) catch refusal {
-    expect before.check_pick("b", part) fails refusal
-    expect ledger == before
-    return refusal
-  }
-
-  expect before.check_pick("b", part) == ledger.totals
-  none
-}
+// --- The payload and the inertia limit ---
 
 test "the mass, tool included, may reach the payload but not pass it" {
   ledger = gripper(500, Ratings { payload: 150 })
@@ -164,6 +172,8 @@ test "zero is a real rating, and an empty tool has to meet it" {
   expect ledger.change_tool(tool) fails refusal
   expect ledger == Ledger.new(0, ratings)
 }
+
+// --- Changes of limit ---
 
 test "a share is of the full limit, and is rounded down" {
   (full, share, limit) = each(

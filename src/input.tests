@@ -1,3 +1,36 @@
+const bad_numbers: List<Text> = ["-1", "1.5", "1e3", "5kg", "5#note", "9223372036854775808"]
+
+// Each of these ends a line in Unicode, so an editor may show it as a new line.
+const line_ends: List<Text> = [
+  "\n",
+  "\r\n",
+  "\r",
+  "\u{b}",
+  "\u{c}",
+  "\u{85}",
+  "\u{2028}",
+  "\u{2029}",
+]
+
+const line_tails: List<Text> = ["", " ", " #", " #2", "\t# as p#1", "\r#note", "\u{c}#note"]
+
+// Names are drawn from few pieces, so that one often begins with another.
+table Piece | text: Str {
+  letter    | "p"
+  mark      | "#"
+  digit     | "1"
+  accent    | "Ö"
+  no_break  | "\u{a0}"
+}
+
+fn name_of(pieces: [Piece]) -> Text { "p" + pieces.map(piece => piece.text).join("") }
+
+fn comment(note: Str, line_end: Str) -> Text { "#" + note.replace("\n", "") + line_end }
+
+fn sequence(text: Str) -> List<Step> { parse_sequence(text, parse_layout("limit 5\ntool t")) }
+
+// --- Layouts ---
+
 test "a layout reads back, with comments, blank lines and CR LF" (limit: Limit, cup: Entry) {
   offset = cup.offset
   layout = parse_layout(
@@ -74,7 +107,43 @@ test "a layout may have the ends of each range, and a byte-order mark" {
     == Entry { grams, offset: Offset { x: end, y: end, z: end } }
 }
 
-fn sequence(text: Str) -> List<Step> { parse_sequence(text, parse_layout("limit 5\ntool t")) }
+// --- The payload and the inertia limit ---
+
+test "the ratings read back, in either order, or left out" (ratings: Ratings) {
+  payload = ratings.payload.map(grams => "payload {grams} # g\n") else ""
+  inertia = ratings.inertia.map(most => "inertia {most}\n") else ""
+  lines = each(payload + inertia, inertia + payload)
+  expect parse_layout("limit 5\n{lines}tool t").ratings == ratings
+}
+
+test "a rating is a whole number, up to the ends of its range" {
+  end = each(0, Int.max_value())
+  expect parse_layout("limit 5\npayload {end}\ninertia {end}\ntool t").ratings
+    == Ratings { payload: end, inertia: end }
+
+  (keyword, problem) = each(("payload", Problem.bad_payload), ("inertia", Problem.bad_inertia))
+  number = each(bad_numbers + ["", "5 5"])
+  expect parse_layout("limit 5\n{keyword} {number}\ntool t") fails BadLine { number: 2, problem }
+}
+
+test "a rating comes once, between the limit and the first tool" {
+  rating = each("payload 0", "inertia 0")
+  (layout, number, problem) = each(
+    ("@\nlimit 5\ntool t", 1, Problem.no_limit),
+    ("limit 5\n@\n@\ntool t", 3, Problem.repeated_rating),
+    ("limit 5\npayload 7\ninertia 7\n@\ntool t", 4, Problem.repeated_rating),
+    ("limit 5\ntool t\n@", 3, Problem.late_rating),
+    ("limit 5\ntool t\npocket p\n@\ntool u", 4, Problem.late_rating),
+    ("limit 5\n@", 3, Problem.no_tool),
+    ("limit 5\n@\nlimit 5\ntool t", 3, Problem.no_tool),
+    ("limit 5 # g*mm\r@\ntool t", 1, Problem.break_in_comment),
+  )
+
+  expect parse_layout(layout.replace("@", rating)) fails BadLine { number, problem }
+  expect sequence(rating) fails BadLine { number: 1, problem: :bad_step }
+}
+
+// --- Sequences ---
 
 test "each kind of step reads back" (part: Entry) {
   pick = "pick p {part.grams} at {part.offset.x} {part.offset.y} {part.offset.z} own {part.own}"
@@ -102,74 +171,72 @@ test "a sequence needs a step, and blanks and comments aren't one" {
   expect sequence(text) fails BadLine { number, problem: :no_step }
 }
 
-test "a comment can't hide a step or a component behind a lone CR" {
-  expect sequence("# cell 4\rpick p 9000 at 500 0 0\r") fails BadLine {
+// --- Percentages ---
+
+test "each percentage reads back, with or without a sign or leading zeros" {
+  share = Percentage(each(0..=100))
+  expect sequence("limit {each("", "+", "00")}{share}% # fast") == [:limit(share)]
+}
+
+test "a sequence's limit is a whole number from 0 to 100, with % joined to it" {
+  word = each(bad_numbers.map(number => number + "%") + ["101%", "60", "%", "%60", "60%%", "60%#2"])
+  expect sequence("limit {word}") fails BadLine { number: 1, problem: :bad_percentage }
+  expect sequence(
+    each("limit", "limit 60 %", "limit 60% 5", "limit60%", "Limit 60%")
+  ) fails BadLine { number: 1, problem: :bad_step }
+}
+
+test "a percentage in a layout makes a bad line" {
+  (layout, number, problem) = each(
+    ("limit 60%\ntool t", 1, Problem.bad_limit),
+    ("limit 5\npayload 60%\ntool t", 2, Problem.bad_payload),
+    ("limit 5\nlimit 60%\ntool t", 2, Problem.no_tool),
+    ("limit 5\ntool t\nlimit 60%", 3, Problem.bad_layout_line),
+  )
+
+  expect parse_layout(layout) fails BadLine { number, problem }
+}
+
+// --- An entry's `own` ---
+
+test "`own` is 0 if it's left out, and may be a name" {
+  (ending, own, is_given) = each(
+    ("", 0, false),
+    (" # own 7", 0, false),
+    (" own 0", 0, true),
+    (" own 9223372036854775807", Int.max_value(), true),
+  )
+
+  entry = Entry { grams: 1, offset: Offset { x: 2, y: 3, z: 4 }, own }
+  layout = parse_layout("limit 5\ntool t\ncomponent own 1 at 2 3 4{ending}")
+  expect layout.tools["t"].components["own"] == entry
+  expect layout.components_without_own == if is_given { 0 } else { 1 }
+  expect sequence("pick own 1 at 2 3 4{ending}") == [:pick("own", entry, has_own: is_given)]
+}
+
+test "`own` takes a whole number that's in range" {
+  entry = "1 at 0 0 0 own " + each(bad_numbers)
+  expect sequence("pick p {entry}") fails BadLine { number: 1, problem: :bad_own }
+  expect parse_layout("limit 5\ntool t\ncomponent c {entry}") fails BadLine {
+    number: 3,
+    problem: :bad_own,
+  }
+}
+
+test "`own N` comes once, and only at the end of an entry" {
+  entry = "1 at 0 0 " + each("0 own", "0 5", "0 Own 5", "0 own 5 5", "0 own 5 own 5", "own 5 0")
+  expect sequence(each("pick p {entry}", "release p own 5")) fails BadLine {
     number: 1,
-    problem: :break_in_comment,
+    problem: :bad_step,
   }
 
-  expect parse_layout("limit 5\ntool t # new\rcomponent c 9 at 9 0 0\n") fails BadLine {
-    number: 2,
-    problem: :break_in_comment,
+  expect parse_layout("limit 5\ntool t\ncomponent c {entry}") fails BadLine {
+    number: 3,
+    problem: :bad_layout_line,
   }
-
-  expect sequence("release-all # done" + each("\r", "\r\r\n")) == [:release_all]
 }
 
-test "a comment can't hide a step behind Unicode's line separator" {
-  expect sequence("# cell 4\u{2028}pick p 9000 at 500 0 0\n") fails BadLine { number: 1, .. }
-}
-
-// Each of these ends a line in Unicode, so an editor may show it as a new line.
-const line_ends: List<Text> = [
-  "\n",
-  "\r\n",
-  "\r",
-  "\u{b}",
-  "\u{c}",
-  "\u{85}",
-  "\u{2028}",
-  "\u{2029}",
-]
-
-fn comment(note: Str, line_end: Str) -> Text { "#" + note.replace("\n", "") + line_end }
-
-test "a step after a comment is read or rejected, and never skipped" (note: Text) {
-  steps = sequence(comment(note, each(line_ends)) + "release-all") catch bad {
-    expect bad.number == 1
-    return
-  }
-
-  expect steps == [:release_all]
-}
-
-test "a component after a comment is read or rejected, and never skipped" (note: Text) {
-  text = "limit 5\ntool t " + comment(note, each(line_ends)) + "component c 9 at 9 0 0"
-  layout = parse_layout(text) catch bad {
-    expect bad.number == 2
-    return
-  }
-
-  expect layout.tools["t"].components.has("c")
-}
-
-test "a comment that hides nothing is accepted, however it ends" {
-  ending = comment(" 90° … Öl\u{a0}\t左", each(line_ends)) + each("", " ", "\r")
-  expect sequence("release-all {ending}\nchange t") == [:release_all, :change("t")]
-}
-
-// Names are drawn from few pieces, so that one often begins with another.
-table Piece | text: Str {
-  letter    | "p"
-  mark      | "#"
-  digit     | "1"
-  accent    | "Ö"
-  no_break  | "\u{a0}"
-}
-
-fn name_of(pieces: [Piece]) -> Text { "p" + pieces.map(piece => piece.text).join("") }
-
-const line_tails: List<Text> = ["", " ", " #", " #2", "\t# as p#1", "\r#note", "\u{c}#note"]
+// --- Names, and `#` inside a word ---
 
 test "each name is read in full, with or without a comment" (pieces: List<Piece>, part: Entry) {
   name = name_of(pieces)
@@ -219,107 +286,54 @@ test "no number or keyword may have # joined to it" {
   }
 }
 
+// --- Line breaks inside a comment ---
+
+test "a comment can't hide a step or a component behind a lone CR" {
+  expect sequence("# cell 4\rpick p 9000 at 500 0 0\r") fails BadLine {
+    number: 1,
+    problem: :break_in_comment,
+  }
+
+  expect parse_layout("limit 5\ntool t # new\rcomponent c 9 at 9 0 0\n") fails BadLine {
+    number: 2,
+    problem: :break_in_comment,
+  }
+
+  expect sequence("release-all # done" + each("\r", "\r\r\n")) == [:release_all]
+}
+
+test "a comment can't hide a step behind Unicode's line separator" {
+  expect sequence("# cell 4\u{2028}pick p 9000 at 500 0 0\n") fails BadLine { number: 1, .. }
+}
+
+test "a step after a comment is read or rejected, and never skipped" (note: Text) {
+  steps = sequence(comment(note, each(line_ends)) + "release-all") catch bad {
+    expect bad.number == 1
+    return
+  }
+
+  expect steps == [:release_all]
+}
+
+test "a component after a comment is read or rejected, and never skipped" (note: Text) {
+  text = "limit 5\ntool t " + comment(note, each(line_ends)) + "component c 9 at 9 0 0"
+  layout = parse_layout(text) catch bad {
+    expect bad.number == 2
+    return
+  }
+
+  expect layout.tools["t"].components.has("c")
+}
+
+test "a comment that hides nothing is accepted, however it ends" {
+  ending = comment(" 90° … Öl\u{a0}\t左", each(line_ends)) + each("", " ", "\r")
+  expect sequence("release-all {ending}\nchange t") == [:release_all, :change("t")]
+}
+
 test "the rule about line breaks is for the comment, and not for a name's #" {
   expect sequence("pick p#1\r0 at 0 0 0\r# note").size == 1
   expect sequence("release p#1 # note" + each(line_ends[2..]) + "release-all") fails BadLine {
     number: 1,
     problem: :break_in_comment,
   }
-}
-
-test "`own` is 0 if it's left out, and may be a name" {
-  (ending, own, is_given) = each(
-    ("", 0, false),
-    (" # own 7", 0, false),
-    (" own 0", 0, true),
-    (" own 9223372036854775807", Int.max_value(), true),
-  )
-
-  entry = Entry { grams: 1, offset: Offset { x: 2, y: 3, z: 4 }, own }
-  layout = parse_layout("limit 5\ntool t\ncomponent own 1 at 2 3 4{ending}")
-  expect layout.tools["t"].components["own"] == entry
-  expect layout.components_without_own == if is_given { 0 } else { 1 }
-  expect sequence("pick own 1 at 2 3 4{ending}") == [:pick("own", entry, has_own: is_given)]
-}
-
-const bad_numbers: List<Text> = ["-1", "1.5", "1e3", "5kg", "5#note", "9223372036854775808"]
-
-test "`own` takes a whole number that's in range" {
-  entry = "1 at 0 0 0 own " + each(bad_numbers)
-  expect sequence("pick p {entry}") fails BadLine { number: 1, problem: :bad_own }
-  expect parse_layout("limit 5\ntool t\ncomponent c {entry}") fails BadLine {
-    number: 3,
-    problem: :bad_own,
-  }
-}
-
-test "`own N` comes once, and only at the end of an entry" {
-  entry = "1 at 0 0 " + each("0 own", "0 5", "0 Own 5", "0 own 5 5", "0 own 5 own 5", "own 5 0")
-  expect sequence(each("pick p {entry}", "release p own 5")) fails BadLine {
-    number: 1,
-    problem: :bad_step,
-  }
-
-  expect parse_layout("limit 5\ntool t\ncomponent c {entry}") fails BadLine {
-    number: 3,
-    problem: :bad_layout_line,
-  }
-}
-
-test "the ratings read back, in either order, or left out" (ratings: Ratings) {
-  payload = ratings.payload.map(grams => "payload {grams} # g\n") else ""
-  inertia = ratings.inertia.map(most => "inertia {most}\n") else ""
-  lines = each(payload + inertia, inertia + payload)
-  expect parse_layout("limit 5\n{lines}tool t").ratings == ratings
-}
-
-test "a rating is a whole number, up to the ends of its range" {
-  end = each(0, Int.max_value())
-  expect parse_layout("limit 5\npayload {end}\ninertia {end}\ntool t").ratings
-    == Ratings { payload: end, inertia: end }
-
-  (keyword, problem) = each(("payload", Problem.bad_payload), ("inertia", Problem.bad_inertia))
-  number = each(bad_numbers + ["", "5 5"])
-  expect parse_layout("limit 5\n{keyword} {number}\ntool t") fails BadLine { number: 2, problem }
-}
-
-test "a rating comes once, between the limit and the first tool" {
-  rating = each("payload 0", "inertia 0")
-  (layout, number, problem) = each(
-    ("@\nlimit 5\ntool t", 1, Problem.no_limit),
-    ("limit 5\n@\n@\ntool t", 3, Problem.repeated_rating),
-    ("limit 5\npayload 7\ninertia 7\n@\ntool t", 4, Problem.repeated_rating),
-    ("limit 5\ntool t\n@", 3, Problem.late_rating),
-    ("limit 5\ntool t\npocket p\n@\ntool u", 4, Problem.late_rating),
-    ("limit 5\n@", 3, Problem.no_tool),
-    ("limit 5\n@\nlimit 5\ntool t", 3, Problem.no_tool),
-    ("limit 5 # g*mm\r@\ntool t", 1, Problem.break_in_comment),
-  )
-
-  expect parse_layout(layout.replace("@", rating)) fails BadLine { number, problem }
-  expect sequence(rating) fails BadLine { number: 1, problem: :bad_step }
-}
-
-test "each percentage reads back, with or without a sign or leading zeros" {
-  share = Percentage(each(0..=100))
-  expect sequence("limit {each("", "+", "00")}{share}% # fast") == [:limit(share)]
-}
-
-test "a sequence's limit is a whole number from 0 to 100, with % joined to it" {
-  word = each(bad_numbers.map(number => number + "%") + ["101%", "60", "%", "%60", "60%%", "60%#2"])
-  expect sequence("limit {word}") fails BadLine { number: 1, problem: :bad_percentage }
-  expect sequence(
-    each("limit", "limit 60 %", "limit 60% 5", "limit60%", "Limit 60%")
-  ) fails BadLine { number: 1, problem: :bad_step }
-}
-
-test "a percentage in a layout makes a bad line" {
-  (layout, number, problem) = each(
-    ("limit 60%\ntool t", 1, Problem.bad_limit),
-    ("limit 5\npayload 60%\ntool t", 2, Problem.bad_payload),
-    ("limit 5\nlimit 60%\ntool t", 2, Problem.no_tool),
-    ("limit 5\ntool t\nlimit 60%", 3, Problem.bad_layout_line),
-  )
-
-  expect parse_layout(layout) fails BadLine { number, problem }
 }

@@ -1,10 +1,35 @@
 import ./input { BadLine, parse_layout, parse_sequence }
 import ./plain
 
+// A tool may have 2^32 components, each with a moment of up to 2^63.
+type Large = i128 where -(1 << 96) <= it <= 1 << 96
+
+type Move { share: plain.Share, grams: u8, x: i8, y: i8 }
+
 fn report_of(layout_text: Str, sequence: Str) -> Report {
   layout = parse_layout(layout_text)
   run(layout, parse_sequence(sequence, layout))
 }
+
+fn expect_plain_report(cell: plain.Cell) {
+  if cell.steps.is_empty() {
+    expect report_of(cell.layout_file(), cell.sequence_file()) fails BadLine {
+      problem: :no_step,
+      ..,
+    }
+
+    return
+  }
+
+  report = report_of(cell.layout_file(), cell.sequence_file())
+  expected = cell.expected_lines()
+  expect plain.without_padding(report.text) == expected
+  expect report.has_refusal == plain.has_refusal(expected)
+}
+
+fn whole_number(word: Str) -> Int { word.trim_suffix("%").to_int() else panic("it's a number") }
+
+// --- A moment's length ---
 
 test "a length is rounded up" {
   expect "{length(MassMoment { x: 0, y: 0, z: 0 })}" == "0"
@@ -19,20 +44,11 @@ test "the length that's shown is the least limit that allows the moment" (x: i32
   expect shown == 0 or not moment.is_within(shown - 1)
 }
 
-// A tool may have 2^32 components, each with a moment of up to 2^63.
-type Large = i128 where -(1 << 96) <= it <= 1 << 96
-
 test "a large moment's length is exact" (x: Large, y: Large, z: Large) {
   expect "{length(MassMoment { x, y, z })}" == "{plain.length(x, y, z)}"
 }
 
-test "a refusal shows a moment that doesn't fit in 64 bits" {
-  components = ["a", "b", "c"].map(name => "component {name} 4294967295 at -2147483648 0 0\n")
-  report = report_of("limit 9223372036854775807\ntool t\n" + components.join(""), "release-all")
-  expect report.text.lines()[2].ends_with(
-    "refused: the moment would be 27670116104121876480, which is over 9223372036854775807"
-  )
-}
+// --- Refusals ---
 
 test "each refusal is explained, and shows the load unchanged" {
   report = report_of(
@@ -66,6 +82,14 @@ test "each refusal is explained, and shows the load unchanged" {
     """
 }
 
+test "a refusal shows a moment that doesn't fit in 64 bits" {
+  components = ["a", "b", "c"].map(name => "component {name} 4294967295 at -2147483648 0 0\n")
+  report = report_of("limit 9223372036854775807\ntool t\n" + components.join(""), "release-all")
+  expect report.text.lines()[2].ends_with(
+    "refused: the moment would be 27670116104121876480, which is over 9223372036854775807"
+  )
+}
+
 test "a first tool that's past the limit leaves the flange bare" {
   report = report_of("limit 5\ntool t\ncomponent c 2 at 3 0 0\npocket a", "pick a 1 at -6 0 0")
   expect report.has_refusal
@@ -86,6 +110,34 @@ test "the title and a refusal give the ratings in a fixed order" {
   )
 }
 
+test "a limit that `release-all` would pass is refused, and the reason says why" {
+  report = report_of(
+    "limit 1000\ntool t\ncomponent camera 10 at 60 0 0\npocket a",
+    """
+      pick a 10 at -50 0 0
+      limit 9%
+      limit 59%
+      limit +060%
+      release-all
+      """,
+  )
+
+  expect report.has_refusal
+  expect report.text == """
+    Masses are in g and moments in g*mm. The wrist's limit is 1000.
+    #  step         mass    x  y  z  moment  result
+    0  change t       10  600  0  0     600  ok
+    1  pick a         20  100  0  0     100  ok
+    2  limit 9%       20  100  0  0     100  refused: the moment would be 100, which is over 90
+    3  limit 59%      20  100  0  0     100  refused: the moment would be 600, which is over 590, with the tool empty
+    4  limit 60%      20  100  0  0     100  ok
+    5  release-all    10  600  0  0     600  ok
+
+    """
+}
+
+// --- Columns ---
+
 test "there's an inertia column only if inertia is rated" {
   tool = "tool t\ncomponent c 2 at 3 0 0 own 4\npocket a"
   sequence = "pick a 1 at -6 0 0 own 100"
@@ -101,6 +153,8 @@ test "there's an inertia column only if inertia is rated" {
     "1  pick a       3  0  0  0       0  ok",
   ]
 }
+
+// --- The peaks and the tightest line ---
 
 test "each rating's peak follows the table, and a refused step doesn't count" {
   tool = "tool t\ncomponent c 2 at 3 0 0\npocket a"
@@ -152,47 +206,31 @@ test "there's no tightest line without peak lines, or unless a limit is below th
   expect not report_of("{ratings}\ntool t", sequence).text.contains("Tightest")
 }
 
-test "a limit that `release-all` would pass is refused, and the reason says why" {
-  report = report_of(
-    "limit 1000\ntool t\ncomponent camera 10 at 60 0 0\npocket a",
-    """
-      pick a 10 at -50 0 0
-      limit 9%
-      limit 59%
-      limit +060%
-      release-all
-      """,
-  )
+// This reads the report as a user would, and doesn't ask which line or row gives the percentage.
+test "no row uses more of its limit than the report owns up to" (limit: u16, moves: List<Move>) {
+  sequence = moves.map(move => {
+    "limit {move.share}%\npick p {move.grams} at {move.x} {move.y} 0\nrelease p\n"
+  })
 
-  expect report.has_refusal
-  expect report.text == """
-    Masses are in g and moments in g*mm. The wrist's limit is 1000.
-    #  step         mass    x  y  z  moment  result
-    0  change t       10  600  0  0     600  ok
-    1  pick a         20  100  0  0     100  ok
-    2  limit 9%       20  100  0  0     100  refused: the moment would be 100, which is over 90
-    3  limit 59%      20  100  0  0     100  refused: the moment would be 600, which is over 590, with the tool empty
-    4  limit 60%      20  100  0  0     100  ok
-    5  release-all    10  600  0  0     600  ok
-
-    """
-}
-
-fn expect_plain_report(cell: plain.Cell) {
-  if cell.steps.is_empty() {
-    expect report_of(cell.layout_file(), cell.sequence_file()) fails BadLine {
-      problem: :no_step,
-      ..,
+  report =
+    report_of("limit {limit}\npayload 255\ntool t\npocket p", sequence.join("") + "release-all")
+  lines = report.text.lines().map(line => line.words().list())
+  var shown = 0
+  for words in lines {
+    if words is [_, "moment:", _, "at", "step", _, percent, "of", _] {
+      shown = max(shown, whole_number(percent))
     }
-
-    return
   }
 
-  report = report_of(cell.layout_file(), cell.sequence_file())
-  expected = cell.expected_lines()
-  expect plain.without_padding(report.text) == expected
-  expect report.has_refusal == plain.has_refusal(expected)
+  var in_force = Int(limit)
+  for words in lines {
+    [_, step, argument, _, _, _, _, moment, "ok"] = words else continue
+    if step == "limit" { in_force = Int(limit) * whole_number(argument) / 100 }
+    expect 100 * whole_number(moment) <= shown * in_force
+  }
 }
+
+// --- The whole report, against the plain version ---
 
 test "a drawn cell's report agrees with the plain version" (cell: plain.Cell) {
   expect_plain_report(cell)
@@ -230,24 +268,6 @@ test "every short sequence agrees with the plain version" {
   })
 }
 
-// Nearly every drawn cell lacks some `own`. Here each kind of line is the only one that does,
-// including one on a tool that's never fitted and a pick that's refused.
-test "every mix of given and missing `own` agrees with the plain version" {
-  owns: List<plain.Few?> = [none, 0, 1]
-  load = plain.Load { grams: 1, x: 1 }
-  bare = plain.Tool { components: [] }
-  fitted = plain.Tool { components: [plain.Load { ..load, own: each(owns) }] }
-  spare = plain.Tool { components: [plain.Load { ..load, own: each(owns) }] }
-  steps: List<plain.Step> = [
-    :pick(:lower, plain.Load { ..load, own: each(owns) }),
-    :pick(:lower, plain.Load { ..load, own: each(owns) }),
-  ]
-
-  cell = plain.Cell { limit: 9, tools: [fitted, bare, bare, spare], steps, payload: 9 }
-  expect_plain_report(cell)
-  expect_plain_report(plain.Cell { ..cell, inertia: each(0, 9) })
-}
-
 // The first tool's moment is 4 of the 8 allowed, and one part balances it exactly.
 test "every short sequence of limits and loads agrees with the plain version" {
   menu: List<plain.Step> = [
@@ -274,30 +294,20 @@ test "every short sequence of limits and loads agrees with the plain version" {
   expect_plain_report(plain.Cell { limit: 8, tools, steps, payload: 2 })
 }
 
-type Move { share: plain.Share, grams: u8, x: i8, y: i8 }
+// Nearly every drawn cell lacks some `own`. Here each kind of line is the only one that does,
+// including one on a tool that's never fitted and a pick that's refused.
+test "every mix of given and missing `own` agrees with the plain version" {
+  owns: List<plain.Few?> = [none, 0, 1]
+  load = plain.Load { grams: 1, x: 1 }
+  bare = plain.Tool { components: [] }
+  fitted = plain.Tool { components: [plain.Load { ..load, own: each(owns) }] }
+  spare = plain.Tool { components: [plain.Load { ..load, own: each(owns) }] }
+  steps: List<plain.Step> = [
+    :pick(:lower, plain.Load { ..load, own: each(owns) }),
+    :pick(:lower, plain.Load { ..load, own: each(owns) }),
+  ]
 
-// This reads the report as a user would, and doesn't ask which line or row gives the percentage.
-test "no row uses more of its limit than the report owns up to" (limit: u16, moves: List<Move>) {
-  sequence = moves.map(move => {
-    "limit {move.share}%\npick p {move.grams} at {move.x} {move.y} 0\nrelease p\n"
-  })
-
-  report =
-    report_of("limit {limit}\npayload 255\ntool t\npocket p", sequence.join("") + "release-all")
-  lines = report.text.lines().map(line => line.words().list())
-  var shown = 0
-  for words in lines {
-    if words is [_, "moment:", _, "at", "step", _, percent, "of", _] {
-      shown = max(shown, whole_number(percent))
-    }
-  }
-
-  var in_force = Int(limit)
-  for words in lines {
-    [_, step, argument, _, _, _, _, moment, "ok"] = words else continue
-    if step == "limit" { in_force = Int(limit) * whole_number(argument) / 100 }
-    expect 100 * whole_number(moment) <= shown * in_force
-  }
+  cell = plain.Cell { limit: 9, tools: [fitted, bare, bare, spare], steps, payload: 9 }
+  expect_plain_report(cell)
+  expect_plain_report(plain.Cell { ..cell, inertia: each(0, 9) })
 }
-
-fn whole_number(word: Str) -> Int { word.trim_suffix("%").to_int() else panic("it's a number") }
