@@ -95,6 +95,21 @@ pub spec fn inertia_of(entry: Entry) -> Int {
   entry.grams * (entry.offset.x * entry.offset.x + entry.offset.y * entry.offset.y) + entry.own
 }
 
+// The sums as the spec words them. They're kept apart from the code that they judge.
+pub spec fn mass(entries: Map<Text, Entry>) -> Int { maps.sum(entries, entry => entry.grams) }
+
+pub spec fn moment_x(entries: Map<Text, Entry>) -> Int {
+  maps.sum(entries, entry => entry.grams * entry.offset.x)
+}
+
+pub spec fn moment_y(entries: Map<Text, Entry>) -> Int {
+  maps.sum(entries, entry => entry.grams * entry.offset.y)
+}
+
+pub spec fn moment_z(entries: Map<Text, Entry>) -> Int {
+  maps.sum(entries, entry => entry.grams * entry.offset.z)
+}
+
 pub spec fn inertia(entries: Map<Text, Entry>) -> Int {
   claim 0 <= result <= entries.size * (1 << 95) by {
     sum_bounds(entries.entry_list(), named => inertia_of(named.value), 0, 1 << 95)
@@ -141,10 +156,10 @@ pub fn MassMoment.is_within(self, limit: Limit) -> Bool {
 
 // Adds up the entries, in one pass. Each sum fits in an i128, as a Map has fewer than 2^32 entries.
 pub fn Totals.of(entries: Map<Text, Entry>) -> Totals {
-  claim result.grams == maps.sum(entries, entry => entry.grams)
-  claim result.moment.x == maps.sum(entries, entry => entry.grams * entry.offset.x)
-  claim result.moment.y == maps.sum(entries, entry => entry.grams * entry.offset.y)
-  claim result.moment.z == maps.sum(entries, entry => entry.grams * entry.offset.z)
+  claim result.grams == mass(entries)
+  claim result.moment.x == moment_x(entries)
+  claim result.moment.y == moment_y(entries)
+  claim result.moment.z == moment_z(entries)
   claim result.inertia.value() == inertia(entries)
 
   var grams: i128 = 0, x: i128 = 0, y: i128 = 0, z: i128 = 0, about_z: i128 = 0

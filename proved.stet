@@ -2,8 +2,10 @@
 
 must be proved
 
-import ./ledger { Ledger, mass, moment_x, moment_y, moment_z }
-import ./loads { Entry, Offset, Percentage, inertia, inertia_of, within }
+import ./ledger { Ledger }
+import ./loads {
+  Entry, Offset, Percentage, inertia, inertia_of, mass, moment_x, moment_y, moment_z, within,
+}
 
 // The part that was just picked can always be released, and the ledger is then as it was.
 pub fn release_undoes_pick(before: Ledger, pocket: Str, part: Entry) -> Bool {
