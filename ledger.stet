@@ -81,6 +81,8 @@ pub fn Tool.new(components: [(Text, Entry)], pockets: [Text]) -> Tool fails Repe
 // rest.
 pub data Overload { grams: i128?, moment: MassMoment?, inertia: Inertia? }
 
+// An overload has two cases, since callers match on both. `over_limit` is from when only the moment
+// was rated, and it lets a caller who gives no Ratings ignore `over_ratings`, which they never get.
 pub type Refusal =
   | over_limit(MassMoment)  // Only the moment would be too much, and this is what it would be.
   | over_ratings(Overload)  // The mass or the inertia would be, and perhaps the moment too.
@@ -102,10 +104,10 @@ pub type Ledger {
 }
   claim @limit <= @full_limit
   claim are_sums(@totals, @tool.components, @parts)
-  claim is_moment_of(@tool_moment, @tool.components)
+  claim empty_load(@tool).has_moment(@tool_moment)
   claim within(@totals.moment.x, @totals.moment.y, @totals.moment.z, @limit)
   claim meets(@totals.grams, @ratings.payload) and meets(@totals.inertia.value(), @ratings.inertia)
-  claim can_carry(@tool, @limit, @ratings)
+  claim empty_load(@tool).meets_all(@limit, @ratings)
   claim every pocket, _ in @parts { @tool.pockets.has(pocket) }
 
 // Starts with a bare flange. `limit` is on the moment's length, in gram-millimetres.
@@ -127,7 +129,7 @@ pub fn Ledger.new(limit: Limit, ratings: Ratings = Ratings {}) -> Ledger {
 }
 
 pub fn Ledger.check_tool_change(self, tool: Tool) -> Totals fails Refusal {
-  claim succeeds == (@parts.is_empty() and can_carry(tool, @limit, @ratings))
+  claim succeeds == @can_change_tool(tool)
   claim if fails refusal { @explains_tool_change(refusal, tool) }
   claim if succeeds { are_sums(result, tool.components, @parts) }
 
@@ -137,7 +139,7 @@ pub fn Ledger.check_tool_change(self, tool: Tool) -> Totals fails Refusal {
 
 // Replaces the whole tool. It's judged as one, so a counterweight may come after what it balances.
 pub fn Ledger.change_tool(edit self, tool: Tool) fails Refusal {
-  claim succeeds == ((old @parts).is_empty() and can_carry(tool, old @limit, old @ratings))
+  claim succeeds == (old self).can_change_tool(tool)
   claim if fails refusal { @explains_tool_change(refusal, tool) }
   claim if fails { identical(self, old self) }
   claim if succeeds {

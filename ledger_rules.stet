@@ -3,6 +3,8 @@
 
 part of ledger
 
+// --- What the totals are ---
+
 // Whether these totals are the sums over a tool's components and its held parts.
 pub spec fn are_sums(
   totals: Totals,
@@ -16,38 +18,75 @@ pub spec fn are_sums(
     and totals.inertia.value() == inertia(components) + inertia(parts)
 }
 
-pub spec fn is_moment_of(moment: MassMoment, entries: Map<Text, Entry>) -> Bool {
-  moment.x == moment_x(entries) and moment.y == moment_y(entries) and moment.z == moment_z(entries)
+// --- The load that a step would lead to ---
+
+// A load, in exact numbers.
+pub spec data Figures { grams: Int, x: Int, y: Int, z: Int, inertia: Int }
+
+pub spec fn empty_load(tool: Tool) -> Figures {
+  Figures {
+    grams: mass(tool.components),
+    x: moment_x(tool.components),
+    y: moment_y(tool.components),
+    z: moment_z(tool.components),
+    inertia: inertia(tool.components),
+  }
 }
 
-// Whether the wrist can carry this tool when it's empty.
-pub spec fn can_carry(tool: Tool, limit: Limit, ratings: Ratings) -> Bool {
-  within(moment_x(tool.components), moment_y(tool.components), moment_z(tool.components), limit)
-    and meets(mass(tool.components), ratings.payload)
-    and meets(inertia(tool.components), ratings.inertia)
+pub spec fn Ledger.load(self) -> Figures {
+  Figures {
+    grams: @totals.grams,
+    x: @totals.moment.x,
+    y: @totals.moment.y,
+    z: @totals.moment.z,
+    inertia: @totals.inertia.value(),
+  }
 }
 
-// Whether the moment would be within the limit with `grams` more at `offset`.
-pub spec fn Ledger.has_room_for(self, grams: Int, offset: Offset) -> Bool {
-  within(
-    @totals.moment.x + grams * offset.x,
-    @totals.moment.y + grams * offset.y,
-    @totals.moment.z + grams * offset.z,
-    @limit,
-  )
+pub spec fn Figures.plus(self, part: Entry) -> Figures { @shifted(part, 1) }
+pub spec fn Figures.minus(self, part: Entry) -> Figures { @shifted(part, -1) }
+
+spec fn Figures.shifted(self, part: Entry, sign: Int) -> Figures {
+  Figures {
+    grams: @grams + sign * part.grams,
+    x: @x + sign * part.grams * part.offset.x,
+    y: @y + sign * part.grams * part.offset.y,
+    z: @z + sign * part.grams * part.offset.z,
+    inertia: @inertia + sign * inertia_of(part),
+  }
+}
+
+pub spec fn Figures.has_moment(self, moment: MassMoment) -> Bool {
+  moment.x == @x and moment.y == @y and moment.z == @z
+}
+
+// Whether the load's moment is within the limit.
+pub spec fn Figures.is_within(self, limit: Limit) -> Bool { within(@x, @y, @z, limit) }
+
+pub spec fn Figures.meets_all(self, limit: Limit, ratings: Ratings) -> Bool {
+  @is_within(limit) and meets(@grams, ratings.payload) and meets(@inertia, ratings.inertia)
+}
+
+// --- When a step is allowed ---
+
+pub spec fn Ledger.can_change_tool(self, tool: Tool) -> Bool {
+  @parts.is_empty() and empty_load(tool).meets_all(@limit, @ratings)
 }
 
 pub spec fn Ledger.can_pick(self, pocket: Str, part: Entry) -> Bool {
   @tool.pockets.has(pocket)
     and not @parts.has(pocket)
-    and @has_room_for(part.grams, part.offset)
-    and meets(@totals.grams + part.grams, @ratings.payload)
-    and meets(@totals.inertia.value() + inertia_of(part), @ratings.inertia)
+    and @load().plus(part).meets_all(@limit, @ratings)
 }
 
 // A release never adds mass or inertia, so only the moment can stand in its way.
 pub spec fn Ledger.can_release(self, pocket: Str) -> Bool {
-  @parts.get(pocket) is some(part) and @has_room_for(-part.grams, part.offset)
+  @parts.get(pocket) is some(part) and @load().minus(part).is_within(@limit)
+}
+
+pub spec fn Ledger.can_change_limit(self, share: Percentage) -> Bool {
+  limit = @limit_at(share)
+  @load().is_within(limit) and empty_load(@tool).meets_all(limit, @ratings)
 }
 
 // That share of the full limit, rounded down.
@@ -57,32 +96,42 @@ pub spec fn Ledger.limit_at(self, share: Percentage) -> Limit {
   @full_limit * share / 100
 }
 
-pub spec fn Ledger.is_within(self, limit: Limit) -> Bool {
-  within(@totals.moment.x, @totals.moment.y, @totals.moment.z, limit)
+// --- Which reason a refusal gives ---
+
+// Each of these says whether this is the reason to give, if the step is refused. The ratings are
+// the last to be judged.
+pub spec fn Ledger.explains_tool_change(self, refusal: Refusal, tool: Tool) -> Bool {
+  if not @parts.is_empty() { return refusal is :holding_parts }
+  @blames(refusal, empty_load(tool))
 }
 
-pub spec fn Ledger.can_change_limit(self, share: Percentage) -> Bool {
-  @is_within(@limit_at(share)) and can_carry(@tool, @limit_at(share), @ratings)
+pub spec fn Ledger.explains_pick(self, refusal: Refusal, pocket: Str, part: Entry) -> Bool {
+  if not @tool.pockets.has(pocket) { return refusal is :no_such_pocket }
+  if @parts.has(pocket) { return refusal is :pocket_full }
+  @blames(refusal, @load().plus(part))
 }
 
-// Whether `moment` is what the wrist would bear with `grams` more at `offset`.
-pub spec fn Ledger.would_bear(self, moment: MassMoment, grams: Int, offset: Offset) -> Bool {
-  moment.x == @totals.moment.x + grams * offset.x
-    and moment.y == @totals.moment.y + grams * offset.y
-    and moment.z == @totals.moment.z + grams * offset.z
+pub spec fn Ledger.explains_release(self, refusal: Refusal, pocket: Str) -> Bool {
+  if not @tool.pockets.has(pocket) { return refusal is :no_such_pocket }
+  part = @parts.get(pocket) else return refusal is :pocket_empty
+  refusal is :over_limit(moment) and @load().minus(part).has_moment(moment)
 }
 
-// A load that a step would lead to, in exact numbers.
-pub spec data Figures { grams: Int, x: Int, y: Int, z: Int, inertia: Int }
+pub spec fn Ledger.explains_limit_change(self, refusal: Refusal, share: Percentage) -> Bool {
+  limit = @limit_at(share)
+  if not @load().is_within(limit) {
+    return refusal == :load_over_new_limit(@totals.moment, limit)
+  }
 
-pub spec fn Figures.has_moment(self, moment: MassMoment) -> Bool {
-  moment.x == @x and moment.y == @y and moment.z == @z
+  refusal is :tool_over_new_limit(moment, named)
+    and empty_load(@tool).has_moment(moment)
+    and named == limit
 }
 
 // Whether the refusal has the figure for each rating that this load would pass, and no other.
 pub spec fn Ledger.blames(self, refusal: Refusal, load: Figures) -> Bool {
   is_mass_met = meets(load.grams, @ratings.payload)
-  is_moment_met = within(load.x, load.y, load.z, @limit)
+  is_moment_met = load.is_within(@limit)
   is_inertia_met = meets(load.inertia, @ratings.inertia)
   if is_mass_met and is_inertia_met {
     return refusal is :over_limit(moment) and load.has_moment(moment)
@@ -97,47 +146,7 @@ pub spec fn Ledger.blames(self, refusal: Refusal, load: Figures) -> Bool {
     and (is_inertia_met or (over.inertia is some(figure) and figure.value() == load.inertia))
 }
 
-// Whether this is the reason to give, if the step is refused. The ratings are the last to be
-// judged.
-pub spec fn Ledger.explains_tool_change(self, refusal: Refusal, tool: Tool) -> Bool {
-  if not @parts.is_empty() { return refusal is :holding_parts }
-  @blames(refusal, Figures {
-    grams: mass(tool.components),
-    x: moment_x(tool.components),
-    y: moment_y(tool.components),
-    z: moment_z(tool.components),
-    inertia: inertia(tool.components),
-  })
-}
-
-pub spec fn Ledger.explains_pick(self, refusal: Refusal, pocket: Str, part: Entry) -> Bool {
-  if not @tool.pockets.has(pocket) { return refusal is :no_such_pocket }
-  if @parts.has(pocket) { return refusal is :pocket_full }
-  @blames(refusal, Figures {
-    grams: @totals.grams + part.grams,
-    x: @totals.moment.x + part.grams * part.offset.x,
-    y: @totals.moment.y + part.grams * part.offset.y,
-    z: @totals.moment.z + part.grams * part.offset.z,
-    inertia: @totals.inertia.value() + inertia_of(part),
-  })
-}
-
-pub spec fn Ledger.explains_release(self, refusal: Refusal, pocket: Str) -> Bool {
-  if not @tool.pockets.has(pocket) { return refusal is :no_such_pocket }
-  part = @parts.get(pocket) else return refusal is :pocket_empty
-  refusal is :over_limit(moment) and @would_bear(moment, -part.grams, part.offset)
-}
-
-pub spec fn Ledger.explains_limit_change(self, refusal: Refusal, share: Percentage) -> Bool {
-  limit = @limit_at(share)
-  if not @is_within(limit) {
-    return refusal == :load_over_new_limit(@totals.moment, limit)
-  }
-
-  refusal is :tool_over_new_limit(moment, named)
-    and is_moment_of(moment, @tool.components)
-    and named == limit
-}
+// --- What a step leaves alone ---
 
 pub spec fn Ledger.is_rated_like(self, other: Ledger) -> Bool {
   @limit == other.limit and @full_limit == other.full_limit and @ratings == other.ratings

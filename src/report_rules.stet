@@ -1,6 +1,6 @@
 // What the report's rows have to say. Only the claims in report.stet use this.
 
-import ledger { Ledger, Tool, can_carry }
+import ledger { Ledger, Tool }
 import ledger/loads { MassMoment, Ratings, within }
 import ./input { Layout, Step }
 import ./peaks { Peak, Peaks, Tightest, is_greater_share, percentage }
@@ -39,10 +39,7 @@ pub spec fn allows(before: Ledger, step: Step, layout: Layout) -> Bool {
     :pick(pocket, part, _) => before.can_pick(pocket, part)
     :release(pocket) => before.can_release(pocket)
     :release_all => true
-    :change(name) => {
-      tool = layout.tools.get(name) else return false
-      before.parts.is_empty() and can_carry(tool, before.limit, before.ratings)
-    }
+    :change(name) => layout.tools.get(name) is some(tool) and before.can_change_tool(tool)
     :limit(share) => before.can_change_limit(share)
   }
 }
