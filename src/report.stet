@@ -9,7 +9,7 @@ import ./input { Layout, Step }
 import ./peaks { Peaks, has_peaks }
 import ./report_rules {
   allows, are_followed, are_peaks, is_bare, is_tightest, leads_to, may_understate_inertia,
-  number_in, peak_keeps_up, shows, tightest_keeps_up,
+  number_in, peak_keeps_up, shows, suits, tightest_keeps_up,
 }
 
 pub data Report { text: Text, has_refusal: Bool }
@@ -22,14 +22,21 @@ data Table {
   ledgers: ProofOnly<List<Ledger>>,  // The ledger before each step, and then after the last.
 }
 
-fn headings(ratings: Ratings) -> List<Text> {
-  var cells: List<Text> = ["#", "step", "mass", "x", "y", "z", "moment"]
-  if ratings.inertia is not none { cells.push("inertia") }
-  cells + ["result"]
+// The table's columns, from left to right.
+pub table Column | heading: Str = name | alignment: unicode.Align = :right {
+  number         | "#"
+  step           | _                   | :left
+  mass
+  x
+  y
+  z
+  moment
+  inertia
+  result         | _                   | :left
 }
 
-fn alignment(heading: Str) -> unicode.Align {
-  if heading is "step" | "result" { :left } else { :right }
+fn columns(ratings: Ratings) -> List<Column> {
+  Column.all.filter(column => column != :inertia or ratings.inertia is not none)
 }
 
 // Step 0 fits the layout's first tool. After a refusal, it carries on with the load unchanged.
@@ -53,7 +60,7 @@ pub fn run(layout: Layout, steps: [Step]) -> Report {
   }
 
   table = tabulate(layout, [Step.change(layout.tools.key_at(0))] + steps)
-  alignments = headings(layout.ratings).map(heading => alignment(heading))
+  alignments = columns(layout.ratings).map(column => column.alignment)
   text = title(layout)
     + unicode.format_table(table.rows, alignments)
     + table.peaks.lines(layout.limit, layout.ratings)
@@ -100,7 +107,7 @@ fn tabulate(layout: Layout, steps: [Step]) -> Table {
   }
 
   var ledger = Ledger.new(layout.limit, layout.ratings)
-  var rows: List<List<Text>> = [headings(layout.ratings)]
+  var rows: List<List<Text>> = [columns(layout.ratings).map(column => column.heading)]
   var has_refusal = false, peaks = Peaks {}
   spec var history: List<Ledger> = [ledger]
   for number, step in steps {
@@ -121,11 +128,11 @@ fn tabulate(layout: Layout, steps: [Step]) -> Table {
       peaks.note(number, ledger, shown_length)
 
       // Each peak has taken note of its own column's cell in the new row.
-      proof peak_keeps_up(before.mass, peaks.mass, rows, cells, 2)      // mass
-      proof peak_keeps_up(before.moment, peaks.moment, rows, cells, 6)  // moment
+      proof peak_keeps_up(before.mass, peaks.mass, rows, cells, :mass)
+      proof peak_keeps_up(before.moment, peaks.moment, rows, cells, :moment)
       proof {
         if layout.ratings.inertia is not none {
-          peak_keeps_up(before.inertia, peaks.inertia, rows, cells, 7)
+          peak_keeps_up(before.inertia, peaks.inertia, rows, cells, :inertia)
         }
       }
 
@@ -169,34 +176,42 @@ fn row(
   )
 
   claim shows(result, number, step, ledger, refusal is none)
-  claim number_in(result, 2) == ledger.totals.grams and number_in(result, 6) == shown_length.value()
+  claim number_in(result, :mass) == ledger.totals.grams
+  claim number_in(result, :moment) == shown_length.value()
   claim if ledger.ratings.inertia is not none {
-    number_in(result, 7) == ledger.totals.inertia.value()
+    number_in(result, :inertia) == ledger.totals.inertia.value()
   }
 
-  moment = ledger.totals.moment
-  var cells: List<Text> = [
-    "{number}",
-    describe(step),
-    "{ledger.totals.grams}",
-    "{moment.x}",
-    "{moment.y}",
-    "{moment.z}",
-    length_cell(shown_length),
-    if refusal is some(reason) { "refused: {explain(reason, ledger)}" } else { "ok" },
-  ]
-
-  if ledger.ratings.inertia is not none {
-    cells.insert(7, ledger.totals.inertia.to_big().decimal())
-  }
-
-  cells
+  columns(ledger.ratings).map(column => cell(column, number, step, ledger, shown_length, refusal))
 }
 
-fn length_cell(shown: big.Nat) -> Text {
-  claim parsed_int(result) == shown.value()
+fn cell(
+  column: Column,
+  number: Int,
+  step: Step,
+  ledger: Ledger,
+  shown_length: big.Nat,
+  refusal: Refusal?,
+) -> Text {
+  // The moment's cell reads back as the length that was given, which `row` knows is long enough.
+  claim if column == :moment {
+    parsed_int(result) == shown_length.value()
+  } else {
+    suits(result, column, number, step, ledger, refusal is none)
+  }
 
-  shown.decimal()
+  totals = ledger.totals
+  match column {
+    :number => "{number}"
+    :step => describe(step)
+    :mass => "{totals.grams}"
+    :x => "{totals.moment.x}"
+    :y => "{totals.moment.y}"
+    :z => "{totals.moment.z}"
+    :moment => shown_length.decimal()
+    :inertia => totals.inertia.to_big().decimal()
+    :result => if refusal is some(reason) { "refused: {explain(reason, ledger)}" } else { "ok" }
+  }
 }
 
 fn describe(step: Step) -> Text {

@@ -4,6 +4,7 @@ import ledger { Ledger, Tool }
 import ledger/loads { MassMoment, Ratings, within }
 import ./input { Layout, Step }
 import ./peaks { Peak, Peaks, Tightest, is_greater_share, percentage }
+import ./report { Column }
 
 // Whether each of the first `count` steps leads from its ledger to the next, which its row shows.
 pub spec fn are_followed(
@@ -63,6 +64,26 @@ spec fn carries_only(ledger: Ledger, tool: Tool, before: Ledger) -> Bool {
   ledger.parts.is_empty() and identical(ledger.tool, tool) and ledger.is_rated_like(before)
 }
 
+// Where a reader finds each column. This doesn't go by Column's own order, which it's here to
+// judge.
+spec fn cell_in(cells: [Text], column: Column) -> Text? {
+  cells.get(match column {
+    :number => 0
+    :step => 1
+    :mass => 2
+    :x => 3
+    :y => 4
+    :z => 5
+    :moment => 6
+    :inertia => 7  // If inertia is rated.
+    :result => cells.size - 1
+  })
+}
+
+pub spec fn number_in(cells: [Text], column: Column) -> Int? {
+  parsed_int(try cell_in(cells, column))
+}
+
 // Whether a row names its step, has the ledger's totals, and says whether the step was allowed. It
 // leaves out the wording of a refusal's reason, and allows a length that's too long.
 pub spec fn shows(
@@ -74,19 +95,35 @@ pub spec fn shows(
 ) -> Bool {
   opaque
 
-  totals = ledger.totals
   has_inertia = ledger.ratings.inertia is not none
-  last = 7 + Int(has_inertia)
-  cells.size == last + 1
-    and cells[0] == signed_decimal(number)
-    and names(cells[1], step)
-    and cells[2] == signed_decimal(totals.grams)
-    and cells[3] == signed_decimal(totals.moment.x)
-    and cells[4] == signed_decimal(totals.moment.y)
-    and cells[5] == signed_decimal(totals.moment.z)
-    and is_long_enough(cells[6], totals.moment)
-    and (not has_inertia or cells[7] == signed_decimal(totals.inertia.value()))
-    and if is_allowed { cells[last] == "ok" } else { cells[last].starts_with("refused: ") }
+  cells.size == 8 + Int(has_inertia) and every column in Column.all {
+    (column == :inertia and not has_inertia)
+      or (cell_in(cells, column) is some(cell)
+        and suits(cell, column, number, step, ledger, is_allowed))
+  }
+}
+
+// Whether this is what the column should hold, in the row for that step.
+pub spec fn suits(
+  cell: Str,
+  column: Column,
+  number: Int,
+  step: Step,
+  ledger: Ledger,
+  is_allowed: Bool,
+) -> Bool {
+  totals = ledger.totals
+  match column {
+    :number => cell == signed_decimal(number)
+    :step => names(cell, step)
+    :mass => cell == signed_decimal(totals.grams)
+    :x => cell == signed_decimal(totals.moment.x)
+    :y => cell == signed_decimal(totals.moment.y)
+    :z => cell == signed_decimal(totals.moment.z)
+    :moment => is_long_enough(cell, totals.moment)
+    :inertia => cell == signed_decimal(totals.inertia.value())
+    :result => if is_allowed { cell == "ok" } else { cell.starts_with("refused: ") }
+  }
 }
 
 // Whether the cell holds a number that's no less than the moment's length.
@@ -114,13 +151,13 @@ pub spec fn may_understate_inertia(layout: Layout, steps: [Step]) -> Bool {
 
 // Whether each peak is that of its column. The rows have the headings first.
 pub spec fn are_peaks(peaks: Peaks, rows: [List<Text>], ratings: Ratings) -> Bool {
-  is_peak(peaks.mass, rows, 2)
-    and is_peak(peaks.moment, rows, 6)
-    and (ratings.inertia is none or is_peak(peaks.inertia, rows, 7))
+  is_peak(peaks.mass, rows, :mass)
+    and is_peak(peaks.moment, rows, :moment)
+    and (ratings.inertia is none or is_peak(peaks.inertia, rows, :inertia))
 }
 
 // Whether the peak's row shows it, no row shows more, and each earlier row shows less.
-pub spec fn is_peak(peak: Peak, rows: [List<Text>], column: Int) -> Bool {
+pub spec fn is_peak(peak: Peak, rows: [List<Text>], column: Column) -> Bool {
   opaque
 
   most = peak.figure.value()
@@ -134,15 +171,13 @@ pub spec fn is_peak(peak: Peak, rows: [List<Text>], column: Int) -> Bool {
     }
 }
 
-pub spec fn number_in(cells: [Text], column: Int) -> Int? { parsed_int(try cells.get(column)) }
-
 // A peak that takes note of a new row's figure is still its column's peak.
 pub proof fn peak_keeps_up(
   before: Peak,
   after: Peak,
   rows: [List<Text>],
   cells: List<Text>,
-  column: Int,
+  column: Column,
 ) {
   require rows.size >= 1, is_peak(before, rows, column)
   require number_in(cells, column) is some(figure)
@@ -161,11 +196,11 @@ pub spec fn is_tightest(tightest: Tightest, rows: [List<Text>], ledgers: [Ledger
   if rows.size <= 1 { return true }
   rows.size == ledgers.size
     and 0 <= tightest.step < rows.size - 1
-    and number_in(rows[tightest.step + 1], 6) == most
+    and number_in(rows[tightest.step + 1], :moment) == most
     and ledgers[tightest.step + 1].limit == tightest.limit
     and every step in 0..rows.size - 1 {
       limit = ledgers[step + 1].limit
-      number_in(rows[step + 1], 6) is some(moment)
+      number_in(rows[step + 1], :moment) is some(moment)
         and moment >= 0
         and not is_greater_share(moment, limit, most, tightest.limit)
         and (step >= tightest.step or is_greater_share(most, tightest.limit, moment, limit))
@@ -182,7 +217,7 @@ pub proof fn tightest_keeps_up(
   ledger: Ledger,
 ) {
   require rows.size >= 1, rows.size == ledgers.size, is_tightest(before, rows, ledgers)
-  require number_in(cells, 6) is some(figure)
+  require number_in(cells, :moment) is some(figure)
     and figure >= 0
     and after.follows(before, rows.size - 1, figure, ledger.limit)
 
@@ -199,6 +234,6 @@ pub proof fn no_row_passes_the_tightest_percentage(
   require is_tightest(tightest, rows, ledgers), 0 <= step < rows.size - 1
 
   spec limit = ledgers[step + 1].limit
-  claim number_in(rows[step + 1], 6) is some(moment)
+  claim number_in(rows[step + 1], :moment) is some(moment)
     and (limit == 0 or 100 * moment <= percentage(tightest.figure, tightest.limit).value() * limit)
 }
