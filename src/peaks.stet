@@ -25,10 +25,7 @@ pub fn has_peaks(ratings: Ratings) -> Bool {
 
 // `length` is the moment as its column shows it, so two that round up to the same number tie.
 pub fn Peaks.note(edit self, step: Int, ledger: Ledger, take length: big.Nat) {
-  claim @mass.follows(old @mass, step, ledger.totals.grams)
-  claim @moment.follows(old @moment, step, (old length).value())
-  claim @inertia.follows(old @inertia, step, ledger.totals.inertia.value())
-  claim @tightest.follows(old @tightest, step, (old length).value(), ledger.limit)
+  claim @follows(old self, step, ledger, (old length).value())
   claim @was_limit_lowered == (old @was_limit_lowered or ledger.limit < ledger.full_limit)
 
   moment = length.to_integer()
@@ -37,6 +34,14 @@ pub fn Peaks.note(edit self, step: Int, ledger: Ledger, take length: big.Nat) {
   @inertia.note(step, ledger.totals.inertia.to_big())
   @tightest.note(step, moment, ledger.limit)
   if ledger.limit < ledger.full_limit { @was_limit_lowered = true }
+}
+
+// Whether each of these is what it was `before`, once it has taken note of a step's row.
+pub spec fn Peaks.follows(self, before: Peaks, step: Int, ledger: Ledger, length: Int) -> Bool {
+  @mass.follows(before.mass, step, ledger.totals.grams)
+    and @moment.follows(before.moment, step, length)
+    and @inertia.follows(before.inertia, step, ledger.totals.inertia.value())
+    and @tightest.follows(before.tightest, step, length, ledger.limit)
 }
 
 // Whether this is what `before` becomes, once a step has shown `figure`.

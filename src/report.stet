@@ -9,7 +9,7 @@ import ./input { Layout, Step }
 import ./peaks { Peaks, has_peaks }
 import ./report_rules {
   allows, are_followed, are_peaks, is_bare, is_tightest, leads_to, may_understate_inertia,
-  number_in, peak_keeps_up, shows, suits, tightest_keeps_up,
+  number_in, peaks_keep_up, shows, suits,
 }
 
 pub data Report { text: Text, has_refusal: Bool }
@@ -126,17 +126,7 @@ fn tabulate(layout: Layout, steps: [Step]) -> Table {
     if has_peaks(layout.ratings) {
       spec before = peaks
       peaks.note(number, ledger, shown_length)
-
-      // Each peak has taken note of its own column's cell in the new row.
-      proof peak_keeps_up(before.mass, peaks.mass, rows, cells, :mass)
-      proof peak_keeps_up(before.moment, peaks.moment, rows, cells, :moment)
-      proof {
-        if layout.ratings.inertia is not none {
-          peak_keeps_up(before.inertia, peaks.inertia, rows, cells, :inertia)
-        }
-      }
-
-      proof tightest_keeps_up(before.tightest, peaks.tightest, rows, history, cells, ledger)
+      proof peaks_keep_up(before, peaks, rows, history, cells, ledger)
     }
 
     rows.push(cells)

@@ -171,8 +171,38 @@ pub spec fn is_peak(peak: Peak, rows: [List<Text>], column: Column) -> Bool {
     }
 }
 
+// Peaks that take note of a new row, which shows that ledger, are still those of the whole table.
+pub proof fn peaks_keep_up(
+  before: Peaks,
+  after: Peaks,
+  rows: [List<Text>],
+  ledgers: [Ledger],
+  cells: List<Text>,
+  ledger: Ledger,
+) {
+  require rows.size >= 1, rows.size == ledgers.size
+  require are_peaks(before, rows, ledger.ratings), is_tightest(before.tightest, rows, ledgers)
+  require number_in(cells, :mass) == ledger.totals.grams
+  require ledger.ratings.inertia is none
+    or number_in(cells, :inertia) == ledger.totals.inertia.value()
+  require number_in(cells, :moment) is some(length)
+    and length >= 0
+    and after.follows(before, rows.size - 1, ledger, length)
+
+  claim are_peaks(after, rows + [cells], ledger.ratings)
+  claim is_tightest(after.tightest, rows + [cells], ledgers + [ledger])
+
+  peak_keeps_up(before.mass, after.mass, rows, cells, :mass)
+  peak_keeps_up(before.moment, after.moment, rows, cells, :moment)
+  if ledger.ratings.inertia is not none {
+    peak_keeps_up(before.inertia, after.inertia, rows, cells, :inertia)
+  }
+
+  tightest_keeps_up(before.tightest, after.tightest, rows, ledgers, cells, ledger)
+}
+
 // A peak that takes note of a new row's figure is still its column's peak.
-pub proof fn peak_keeps_up(
+proof fn peak_keeps_up(
   before: Peak,
   after: Peak,
   rows: [List<Text>],
@@ -208,7 +238,7 @@ pub spec fn is_tightest(tightest: Tightest, rows: [List<Text>], ledgers: [Ledger
 }
 
 // The tightest row is still the tightest once it has taken note of a new row.
-pub proof fn tightest_keeps_up(
+proof fn tightest_keeps_up(
   before: Tightest,
   after: Tightest,
   rows: [List<Text>],
