@@ -180,8 +180,7 @@ fn parse_limit(words: [Str]) -> Limit fails Problem {
   claim if succeeds { rules.spells_limit(words, result) }
 
   ["limit", word] = words else fail :no_limit
-  number = word.to_int() else fail :bad_limit
-  Limit.of(number) else fail :bad_limit
+  parse_number(word, Limit.of, :bad_limit)
 }
 
 fn add_rating(edit ratings: Ratings, words: [Str]) fails Problem {
@@ -202,11 +201,12 @@ fn add_rating(edit ratings: Ratings, words: [Str]) fails Problem {
 
   bad_number: Problem = if is_payload { :bad_payload } else { :bad_inertia }
   [_, word] = words else fail bad_number
-  number = word.to_int() else fail bad_number
-  rating = Limit.of(number) else fail bad_number
+  rating = parse_number(word, Limit.of, bad_number)
 }
 
 // A repeated name is refused, since one cup that replaced another would leave its mass uncounted.
+// `Tool.new` can't do that here. It needs the whole tool, but a repeat has to be reported at its
+// own line, and before any bad line that follows it.
 fn add_to_layout(edit tools: Map<Text, Tool>, words: [Str]) fails Problem {
   claim if succeeds { rules.is_in_tool(words, tools, tools.size - 1) }
   claim if succeeds {
@@ -263,33 +263,23 @@ fn parse_entry(words: [Str]) -> Entry fails Problem {
   proved require is_entry(words)
 
   Entry {
-    grams: parse_grams(words[0]),
+    grams: parse_number(words[0], Grams.of, :bad_mass),
     offset: Offset {
-      x: parse_millimetres(words[2]),
-      y: parse_millimetres(words[3]),
-      z: parse_millimetres(words[4]),
+      x: parse_number(words[2], Millimetres.of, :bad_offset),
+      y: parse_number(words[3], Millimetres.of, :bad_offset),
+      z: parse_number(words[4], Millimetres.of, :bad_offset),
     },
-    own: if has_own(words) { parse_own(words[6]) } else { 0 },
+    own: if has_own(words) { parse_number(words[6], OwnInertia.of, :bad_own) } else { 0 },
   }
-}
-
-fn parse_grams(word: Str) -> Grams fails Problem {
-  number = word.to_int() else fail :bad_mass
-  Grams.of(number) else fail :bad_mass
-}
-
-fn parse_millimetres(word: Str) -> Millimetres fails Problem {
-  number = word.to_int() else fail :bad_offset
-  Millimetres.of(number) else fail :bad_offset
-}
-
-fn parse_own(word: Str) -> OwnInertia fails Problem {
-  number = word.to_int() else fail :bad_own
-  OwnInertia.of(number) else fail :bad_own
 }
 
 fn parse_percentage(word: Str) -> Percentage fails Problem {
   digits = word.strip_suffix("%") else fail :bad_percentage
-  number = digits.to_int() else fail :bad_percentage
-  Percentage.of(number) else fail :bad_percentage
+  parse_number(digits, Percentage.of, :bad_percentage)
+}
+
+// Reads a whole number that `in_range` accepts, and fails with `problem` for any other word.
+fn parse_number<T: Plain>(word: Str, in_range: fn(Int) -> T?, problem: Problem) -> T fails Problem {
+  number = word.to_int() else fail problem
+  in_range(number) else fail problem
 }
