@@ -4,16 +4,22 @@ import ledger { Tool }
 import ledger/loads { Entry, Grams, Limit, Millimetres, Offset, OwnInertia, Percentage, Ratings }
 import ./input_rules as rules
 
+// Whether each of a file's `component` or `pick` lines has `own`, in order. An Entry doesn't tell a
+// missing `own` from `own 0`, so `parse_entry` notes it here.
+pub type OwnsGiven = List<Bool>
+
 // The tools are in the file's order, and the first is on the wrist at the start.
 pub data Layout {
   limit: Limit,
   ratings: Ratings = Ratings {},
   tools: Map<Text, Tool>,
-  components_without_own: Size = 0,  // An Entry doesn't tell a missing `own` from `own 0`.
+  owns_given: OwnsGiven,
 } where tools.size > 0
 
+pub data Sequence { steps: List<Step>, owns_given: OwnsGiven }
+
 pub type Step =
-  | pick(pocket: Text, part: Entry, has_own: Bool)
+  | pick(pocket: Text, part: Entry)
   | release(pocket: Text)
   | release_all
   | change(tool: Text)
@@ -64,7 +70,7 @@ pub fn parse_layout(text: Str) -> Layout fails BadLine {
   claim if succeeds { rules.count_lines(text.lines(), "limit") == 1 }
   claim if succeeds { rules.has_one_for_each_rating(text.lines(), result.ratings) }
   claim if succeeds {
-    result.components_without_own == rules.count_without_own(text.lines())
+    result.owns_given == rules.owns_in(text.lines(), "component")
   }
 
   claim if succeeds {
@@ -72,14 +78,14 @@ pub fn parse_layout(text: Str) -> Layout fails BadLine {
   }
 
   var limit: Limit? = none, ratings = Ratings {}, tools = Map<Text, Tool>()
-  var components_without_own = 0
+  var owns_given: OwnsGiven = []
   lines = text.lines()
   for index, line in lines {
     invariant rules.has_every_line(lines, index, limit, ratings, tools)
     invariant rules.has_one_for_each(lines[..index], tools)
     invariant rules.count_lines(lines[..index], "limit") == if limit is none { 0 } else { 1 }
     invariant rules.has_one_for_each_rating(lines[..index], ratings)
-    invariant components_without_own == rules.count_without_own(lines[..index])
+    invariant owns_given == rules.owns_in(lines[..index], "component")
 
     {
       words = split_line(line)
@@ -90,8 +96,7 @@ pub fn parse_layout(text: Str) -> Layout fails BadLine {
         if not tools.is_empty() { fail Problem.late_rating }
         add_rating(edit ratings, words)
       } else {
-        add_to_layout(edit tools, words)
-        if words is ["component", _, ..] and not has_own(words[2..]) { components_without_own += 1 }
+        add_to_layout(edit tools, edit owns_given, words)
       }
     } catch problem {
       fail BadLine { number: index + 1, problem }
@@ -102,17 +107,19 @@ pub fn parse_layout(text: Str) -> Layout fails BadLine {
   end = lines.size + 1
   wrist_limit = limit else fail BadLine { number: end, problem: :no_limit }
   if tools.is_empty() { fail BadLine { number: end, problem: :no_tool } }
-  Layout { limit: wrist_limit, ratings, tools, components_without_own }
+  Layout { limit: wrist_limit, ratings, tools, owns_given }
 }
 
 // Each tool that the steps name is in the layout. Pockets are left for the ledger to judge.
-pub fn parse_sequence(text: Str, layout: Layout) -> List<Step> fails BadLine {
+pub fn parse_sequence(text: Str, layout: Layout) -> Sequence fails BadLine {
   claim if succeeds {
-    result.size > 0 and rules.spells_steps(text.lines(), result, layout)
+    result.steps.size > 0 and rules.spells_steps(text.lines(), result.steps, layout)
   }
 
+  claim if succeeds { result.owns_given == rules.owns_in(text.lines(), "pick") }
+
   claim if succeeds {
-    every step in result { step.names_known_tools(layout) }
+    every step in result.steps { step.names_known_tools(layout) }
   }
 
   // It fails at the first bad line, or after the last line if none has words, and only there.
@@ -130,19 +137,21 @@ pub fn parse_sequence(text: Str, layout: Layout) -> List<Step> fails BadLine {
       }
   }
 
-  var steps = List<Step>()
+  var steps = List<Step>(), owns_given: OwnsGiven = []
   lines = text.lines()
   for index, line in lines {
+    invariant owns_given == rules.owns_in(lines[..index], "pick")
+
     {
       words = split_line(line)
-      if not words.is_empty() { steps.push(parse_step(words, layout)) }
+      if not words.is_empty() { steps.push(parse_step(words, layout, edit owns_given)) }
     } catch problem {
       fail BadLine { number: index + 1, problem }
     }
   }
 
   if steps.is_empty() { fail BadLine { number: lines.size + 1, problem: :no_step } }
-  steps
+  Sequence { steps, owns_given }
 }
 
 // Returns the words before any comment.
@@ -207,7 +216,8 @@ fn add_rating(edit ratings: Ratings, words: [Str]) fails Problem {
 // A repeated name is refused, since one cup that replaced another would leave its mass uncounted.
 // `Tool.new` can't do that here. It needs the whole tool, but a repeat has to be reported at its
 // own line, and before any bad line that follows it.
-fn add_to_layout(edit tools: Map<Text, Tool>, words: [Str]) fails Problem {
+fn add_to_layout(edit tools: Map<Text, Tool>, edit owns_given: OwnsGiven, words: [Str])
+    fails Problem {
   claim if succeeds { rules.is_in_tool(words, tools, tools.size - 1) }
   claim if succeeds {
     tools.size == (old tools).size + Int(rules.begins_with(words, "tool"))
@@ -218,6 +228,9 @@ fn add_to_layout(edit tools: Map<Text, Tool>, words: [Str]) fails Problem {
   }
 
   claim if succeeds { rules.keeps(old tools, tools) }
+  claim if succeeds {
+    owns_given == old owns_given + rules.own_in(words, "component")
+  }
 
   if words is ["tool", name] {
     if tools.has(name) { fail :repeated_tool }
@@ -230,22 +243,23 @@ fn add_to_layout(edit tools: Map<Text, Tool>, words: [Str]) fails Problem {
   match words {
     ["component", name, ..] if is_entry(words[2..]) => {
       if tool.components.has(name) { fail :repeated_component }
-      tool.components[name] = parse_entry(words[2..])
+      tool.components[name] = parse_entry(words[2..], edit owns_given)
     }
     ["pocket", name] => if not tool.pockets.add(name) { fail :repeated_pocket }
     else => fail :bad_layout_line
   }
 }
 
-fn parse_step(words: [Str], layout: Layout) -> Step fails Problem {
+fn parse_step(words: [Str], layout: Layout, edit owns_given: OwnsGiven) -> Step fails Problem {
   claim if succeeds { rules.spells_step(words, result, layout) }
+  claim if succeeds { owns_given == old owns_given + rules.own_in(words, "pick") }
   claim if fails {
     every step: Step { not rules.spells_step(words, step, layout) }
   }
 
   match words {
     ["pick", pocket, ..] if is_entry(words[2..]) =>
-      :pick(pocket, parse_entry(words[2..]), has_own(words[2..]))
+      :pick(pocket, parse_entry(words[2..], edit owns_given))
     ["release", pocket] => :release(pocket)
     ["release-all"] => :release_all
     ["change", tool] => if layout.tools.has(tool) { :change(tool) } else { fail :unknown_tool }
@@ -259,9 +273,10 @@ fn is_entry(words: [Str]) -> Bool { words is [_, "at", _, _, _] or has_own(words
 
 fn has_own(words: [Str]) -> Bool { words is [_, "at", _, _, _, "own", _] }
 
-fn parse_entry(words: [Str]) -> Entry fails Problem {
+fn parse_entry(words: [Str], edit owns_given: OwnsGiven) -> Entry fails Problem {
   proved require is_entry(words)
 
+  owns_given.push(has_own(words))
   Entry {
     grams: parse_number(words[0], Grams.of, :bad_mass),
     offset: Offset {

@@ -27,7 +27,7 @@ fn name_of(pieces: [Piece]) -> Text { "p" + pieces.map(piece => piece.text).join
 
 fn comment(note: Str, line_end: Str) -> Text { "#" + note.replace("\n", "") + line_end }
 
-fn sequence(text: Str) -> List<Step> { parse_sequence(text, parse_layout("limit 5\ntool t")) }
+fn sequence(text: Str) -> Sequence { parse_sequence(text, parse_layout("limit 5\ntool t")) }
 
 // --- Layouts ---
 
@@ -46,7 +46,11 @@ test "a layout reads back, with comments, blank lines and CR LF" (limit: Limit, 
   )
 
   single = Tool.new([("cup", cup)], ["middle"])
-  expect layout == Layout { limit, tools: Map.of_pairs([("single", single), ("bare", Tool {})]) }
+  expect layout == Layout {
+    limit,
+    tools: Map.of_pairs([("single", single), ("bare", Tool {})]),
+    owns_given: [true],
+  }
 }
 
 test "a layout needs a limit, and then a tool" {
@@ -147,8 +151,10 @@ test "a rating comes once, between the limit and the first tool" {
 
 test "each kind of step reads back" (part: Entry) {
   pick = "pick p {part.grams} at {part.offset.x} {part.offset.y} {part.offset.z} own {part.own}"
-  expect sequence("{pick}\nrelease p  # done\n\nrelease-all\nchange t\n")
-    == [:pick("p", part, has_own: true), :release("p"), :release_all, :change("t")]
+  expect sequence("{pick}\nrelease p  # done\n\nrelease-all\nchange t\n") == Sequence {
+    steps: [:pick("p", part), :release("p"), :release_all, :change("t")],
+    owns_given: [true],
+  }
 }
 
 test "a bad step is reported with its line's number" {
@@ -175,7 +181,7 @@ test "a sequence needs a step, and blanks and comments aren't one" {
 
 test "each percentage reads back, with or without a sign or leading zeros" {
   share = Percentage(each(0..=100))
-  expect sequence("limit {each("", "+", "00")}{share}% # fast") == [:limit(share)]
+  expect sequence("limit {each("", "+", "00")}{share}% # fast").steps == [:limit(share)]
 }
 
 test "a sequence's limit is a whole number from 0 to 100, with % joined to it" {
@@ -210,8 +216,9 @@ test "`own` is 0 if it's left out, and may be a name" {
   entry = Entry { grams: 1, offset: Offset { x: 2, y: 3, z: 4 }, own }
   layout = parse_layout("limit 5\ntool t\ncomponent own 1 at 2 3 4{ending}")
   expect layout.tools["t"].components["own"] == entry
-  expect layout.components_without_own == if is_given { 0 } else { 1 }
-  expect sequence("pick own 1 at 2 3 4{ending}") == [:pick("own", entry, has_own: is_given)]
+  expect layout.owns_given == [is_given]
+  expect sequence("pick own 1 at 2 3 4{ending}")
+    == Sequence { steps: [:pick("own", entry)], owns_given: [is_given] }
 }
 
 test "`own` takes a whole number that's in range" {
@@ -249,7 +256,7 @@ test "each name is read in full, with or without a comment" (pieces: List<Piece>
 
   step_lines = ["change {name}", "pick {name} {load}", "release {name}", ""]
   expect parse_sequence(step_lines.join(tail + "\n"), layout)
-    == [:change(name), :pick(name, part, has_own: true), :release(name)]
+    == Sequence { steps: [:change(name), :pick(name, part), :release(name)], owns_given: [true] }
 }
 
 test "no part of a tool's name stands for it" (start: List<Piece>, next: Piece, rest: List<Piece>) {
@@ -299,7 +306,7 @@ test "a comment can't hide a step or a component behind a lone CR" {
     problem: :break_in_comment,
   }
 
-  expect sequence("release-all # done" + each("\r", "\r\r\n")) == [:release_all]
+  expect sequence("release-all # done" + each("\r", "\r\r\n")).steps == [:release_all]
 }
 
 test "a comment can't hide a step behind Unicode's line separator" {
@@ -307,12 +314,12 @@ test "a comment can't hide a step behind Unicode's line separator" {
 }
 
 test "a step after a comment is read or rejected, and never skipped" (note: Text) {
-  steps = sequence(comment(note, each(line_ends)) + "release-all") catch bad {
+  parsed = sequence(comment(note, each(line_ends)) + "release-all") catch bad {
     expect bad.number == 1
     return
   }
 
-  expect steps == [:release_all]
+  expect parsed.steps == [:release_all]
 }
 
 test "a component after a comment is read or rejected, and never skipped" (note: Text) {
@@ -327,11 +334,11 @@ test "a component after a comment is read or rejected, and never skipped" (note:
 
 test "a comment that hides nothing is accepted, however it ends" {
   ending = comment(" 90° … Öl\u{a0}\t左", each(line_ends)) + each("", " ", "\r")
-  expect sequence("release-all {ending}\nchange t") == [:release_all, :change("t")]
+  expect sequence("release-all {ending}\nchange t").steps == [:release_all, :change("t")]
 }
 
 test "the rule about line breaks is for the comment, and not for a name's #" {
-  expect sequence("pick p#1\r0 at 0 0 0\r# note").size == 1
+  expect sequence("pick p#1\r0 at 0 0 0\r# note").steps.size == 1
   expect sequence("release p#1 # note" + each(line_ends[2..]) + "release-all") fails BadLine {
     number: 1,
     problem: :break_in_comment,

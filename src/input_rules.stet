@@ -69,12 +69,14 @@ pub spec fn spells_entry(words: Words, entry: Entry) -> Bool {
     and parsed_int(words[4]) == entry.offset.z
 }
 
-// Whether a component's or a pick's line ends with `own N`.
-spec fn gives_own(words: Words) -> Bool { words.size >= 2 and words[words.size - 2] == "own" }
+// For each line that begins with the keyword, whether it ends with `own N`.
+pub spec fn owns_in(lines: [Str], keyword: Str) -> List<Bool> {
+  lines.flat_map(line => own_in(words_in(line), keyword))
+}
 
-// The number of `component` lines that lack `own`.
-pub spec fn count_without_own(lines: [Str]) -> Int {
-  lines.count(line => begins_with(words_in(line), "component") and not gives_own(words_in(line)))
+pub spec fn own_in(words: Words, keyword: Str) -> List<Bool> {
+  if not begins_with(words, keyword) { return [] }
+  [words.size >= 2 and words[words.size - 2] == "own"]
 }
 
 // Whether this word is the number with one % joined to its end.
@@ -86,11 +88,10 @@ pub spec fn spells_step(words: Words, step: Step, layout: Layout) -> Bool {
   opaque
 
   match step {
-    :pick(pocket, part, has_own) => words.size >= 2
+    :pick(pocket, part) => words.size >= 2
       and words[0] == "pick"
       and words[1] == pocket
       and spells_entry(words[2..], part)
-      and has_own == gives_own(words)
     :release(pocket) => words.size == 2 and words[0] == "release" and words[1] == pocket
     :release_all => words.size == 1 and words[0] == "release-all"
     :change(tool) =>

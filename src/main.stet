@@ -42,10 +42,10 @@ fn report_on(layout_path: Path, sequence_path: Path) -> report.Report fails BadI
   }
 
   claim if succeeds {
-    any report.run(layout, steps) returned made {
+    any report.run(layout, sequence) returned made {
       made == result
         and (any input.parse_layout(_) returned parsed { identical(parsed, layout) })
-        and any input.parse_sequence(_, _) returned parsed { parsed == steps }
+        and any input.parse_sequence(_, _) returned parsed { parsed == sequence }
     }
   }
 
@@ -55,8 +55,8 @@ fn report_on(layout_path: Path, sequence_path: Path) -> report.Report fails BadI
   }
 
   layout = parse_file(layout_path, text => input.parse_layout(text))
-  steps = parse_file(sequence_path, text => input.parse_sequence(text, layout))
-  report.run(layout, steps)
+  sequence = parse_file(sequence_path, text => input.parse_sequence(text, layout))
+  report.run(layout, sequence)
 }
 
 fn main() -> u8 {

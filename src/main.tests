@@ -60,7 +60,7 @@ test "damaged input doesn't crash or hang" (is_layout: Bool, position: u16, new_
 
   _ = tasks.isolated(limits: tasks.Limits { cpu: :total(1s), memory: 1 << 28 }, () => {
     layout = input.parse_layout(layout_text) catch _ { return 0 }
-    steps = input.parse_sequence(sequence, layout) catch _ { return 0 }
-    report.run(layout, steps).text.size
+    parsed = input.parse_sequence(sequence, layout) catch _ { return 0 }
+    report.run(layout, parsed).text.size
   })
 }

@@ -2,10 +2,9 @@
 
 import big
 import ledger { Ledger, Overload, Refusal }
-import maps
 import unicode
 import ledger/loads { Limit, MassMoment, Ratings, within }
-import ./input { Layout, Step }
+import ./input { Layout, OwnsGiven, Sequence, Step }
 import ./peaks { Peaks, has_peaks }
 import ./report_rules {
   allows, are_followed, are_peaks, is_bare, is_tightest, leads_to, may_understate_inertia,
@@ -40,13 +39,13 @@ fn columns(ratings: Ratings) -> List<Column> {
 }
 
 // Step 0 fits the layout's first tool. After a refusal, it carries on with the load unchanged.
-pub fn run(layout: Layout, steps: [Step]) -> Report {
-  proved require steps.size > 0  // A report on no steps would read as a pass.
-  proved require every step in steps { step.names_known_tools(layout) }
+pub fn run(layout: Layout, sequence: Sequence) -> Report {
+  proved require sequence.steps.size > 0  // A report on no steps would read as a pass.
+  proved require every step in sequence.steps { step.names_known_tools(layout) }
 
   claim any tabulate(used_layout, taken) returned table {
     identical(used_layout, layout)
-      and taken == [Step.change(layout.tools.key_at(0))] + steps
+      and taken == [Step.change(layout.tools.key_at(0))] + sequence.steps
       and result.has_refusal == table.has_refusal
       and any unicode.format_table(rows, _) returned text {
         rows == table.rows
@@ -54,17 +53,17 @@ pub fn run(layout: Layout, steps: [Step]) -> Report {
             peaks == table.peaks
               and limit == layout.limit
               and ratings == layout.ratings
-              and result.text.ends_with(text + lines + own_warning(layout, steps))
+              and result.text.ends_with(text + lines + own_warning(layout, sequence))
           }
       }
   }
 
-  table = tabulate(layout, [Step.change(layout.tools.key_at(0))] + steps)
+  table = tabulate(layout, [Step.change(layout.tools.key_at(0))] + sequence.steps)
   alignments = columns(layout.ratings).map(column => column.alignment)
   text = title(layout)
     + unicode.format_table(table.rows, alignments)
     + table.peaks.lines(layout.limit, layout.ratings)
-    + own_warning(layout, steps)
+    + own_warning(layout, sequence)
   Report { text, has_refusal: table.has_refusal }
 }
 
@@ -76,18 +75,18 @@ fn title(layout: Layout) -> Text {
 }
 
 // This counts every line of the files, even for a tool that's never fitted or a refused pick.
-fn own_warning(layout: Layout, steps: [Step]) -> Text {
-  claim result.is_empty() == not may_understate_inertia(layout, steps)
+fn own_warning(layout: Layout, sequence: Sequence) -> Text {
+  claim result.is_empty() == not may_understate_inertia(layout, sequence)
 
   if layout.ratings.inertia is none { return "" }
+  if not layout.owns_given.has(false) and not sequence.owns_given.has(false) { return "" }
 
-  picks_without_own = steps.count(step => step is :pick(_, _, false))
-  if layout.components_without_own == 0 and picks_without_own == 0 { return "" }
+  "No own was given for {without_own(layout.owns_given)} components"
+    + " and {without_own(sequence.owns_given)} picks, so the inertia may be understated.\n"
+}
 
-  components = maps.sum(layout.tools, tool => tool.components.size)
-  picks = steps.count(step => step is :pick(_, _, _))
-  "No own was given for {layout.components_without_own} of {components} components"
-    + " and {picks_without_own} of {picks} picks, so the inertia may be understated.\n"
+fn without_own(owns_given: OwnsGiven) -> Text {
+  "{owns_given.count(is_given => not is_given)} of {owns_given.size}"
 }
 
 // Takes each step once and in order, from a bare flange, and gives each one row.
@@ -143,7 +142,7 @@ fn take_step(edit ledger: Ledger, step: Step, layout: Layout) fails Refusal {
   claim leads_to(old ledger, step, layout, ledger)
 
   match step {
-    :pick(pocket, part, _) => ledger.pick(pocket, part)
+    :pick(pocket, part) => ledger.pick(pocket, part)
     :release(pocket) => ledger.release(pocket)
     :release_all => ledger.release_all()
     :change(name) => ledger.change_tool(layout.tools[name])
@@ -206,7 +205,7 @@ fn cell(
 
 fn describe(step: Step) -> Text {
   match step {
-    :pick(pocket, _, _) => "pick {pocket}"
+    :pick(pocket, _) => "pick {pocket}"
     :release(pocket) => "release {pocket}"
     :release_all => "release-all"
     :change(tool) => "change {tool}"

@@ -2,7 +2,7 @@
 
 import ledger { Ledger, Tool }
 import ledger/loads { MassMoment, Ratings, within }
-import ./input { Layout, Step }
+import ./input { Layout, Sequence, Step }
 import ./peaks { Peak, Peaks, Tightest, is_greater_share, percentage }
 import ./report { Column }
 
@@ -37,7 +37,7 @@ pub spec fn is_bare(ledger: Ledger, layout: Layout) -> Bool {
 
 pub spec fn allows(before: Ledger, step: Step, layout: Layout) -> Bool {
   match step {
-    :pick(pocket, part, _) => before.can_pick(pocket, part)
+    :pick(pocket, part) => before.can_pick(pocket, part)
     :release(pocket) => before.can_release(pocket)
     :release_all => true
     :change(name) => layout.tools.get(name) is some(tool) and before.can_change_tool(tool)
@@ -51,8 +51,7 @@ pub spec fn leads_to(before: Ledger, step: Step, layout: Layout, after: Ledger) 
 
   if not allows(before, step, layout) { return identical(after, before) }
   match step {
-    :pick(pocket, part, _) =>
-      after.parts.get(pocket) == part and after.differs_only_at(pocket, before)
+    :pick(pocket, part) => after.parts.get(pocket) == part and after.differs_only_at(pocket, before)
     :release(pocket) => not after.parts.has(pocket) and after.differs_only_at(pocket, before)
     :release_all => carries_only(after, before.tool, before)
     :change(name) => layout.tools.get(name) is some(tool) and carries_only(after, tool, before)
@@ -135,7 +134,7 @@ spec fn is_long_enough(cell: Str, moment: MassMoment) -> Bool {
 
 spec fn names(cell: Str, step: Step) -> Bool {
   match step {
-    :pick(pocket, _, _) => cell == "pick " + pocket
+    :pick(pocket, _) => cell == "pick " + pocket
     :release(pocket) => cell == "release " + pocket
     :release_all => cell == "release-all"
     :change(tool) => cell == "change " + tool
@@ -144,9 +143,9 @@ spec fn names(cell: Str, step: Step) -> Bool {
 }
 
 // Whether inertia is rated, and any component or pick was left to count as a point.
-pub spec fn may_understate_inertia(layout: Layout, steps: [Step]) -> Bool {
+pub spec fn may_understate_inertia(layout: Layout, sequence: Sequence) -> Bool {
   layout.ratings.inertia is not none
-    and (layout.components_without_own > 0 or any step in steps { step is :pick(_, _, false) })
+    and (layout.owns_given.has(false) or sequence.owns_given.has(false))
 }
 
 // Whether each peak is that of its column. The rows have the headings first.
