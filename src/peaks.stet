@@ -1,4 +1,4 @@
-// Finds the worst row for each rating, and words the lines that follow the report's table.
+// Finds the worst row for each rating, and the tightest row. summary.stet puts them into words.
 
 import big { Integer }
 import ledger { Ledger }
@@ -81,37 +81,4 @@ fn Tightest.is_passed_by(self, figure: Integer, limit: Limit) -> Bool {
   if limit == 0 { return false }
   if @limit == 0 { return figure.sign() > 0 }
   figure.mul_int(@limit).compare(@figure.mul_int(limit)) > 0
-}
-
-pub fn Peaks.lines(self, limit: Limit, ratings: Ratings) -> Text {
-  claim result.is_empty() == (ratings.payload is none and ratings.inertia is none)
-
-  if not has_peaks(ratings) { return "" }
-
-  var text = ""
-  if ratings.payload is some(payload) { text += @mass.line("mass", payload) }
-  text += @moment.line("moment", limit)
-  if @was_limit_lowered { text += @tightest.line() }
-  if ratings.inertia is some(most) { text += @inertia.line("inertia", most) }
-  text
-}
-
-fn Peak.line(self, quantity: Str, rating: Limit) -> Text {
-  "Peak {quantity}: {@figure} at step {@step}, {percentage(@figure, rating)}% of {rating}.\n"
-}
-
-fn Tightest.line(self) -> Text {
-  "Tightest moment: {@figure} at step {@step}, {percentage(@figure, @limit)}% of {@limit}.\n"
-}
-
-// This rounds up, so that it never promises more margin than there is.
-pub fn percentage(figure: Integer, rating: Limit) -> Integer {
-  claim if rating == 0 {
-    result.value() == 0
-  } else {
-    (result.value() - 1) * rating < 100 * figure.value() <= result.value() * rating
-  }
-
-  // The division gives none just where the rating is 0.
-  figure.mul_int(100).div_rounded(Integer.from_int(rating), :ceiling) else Integer.from_int(0)
 }

@@ -4,12 +4,13 @@ import big
 import ledger { Ledger, Overload, Refusal }
 import unicode
 import ledger/loads { Limit, MassMoment, Ratings, within }
-import ./input { Layout, OwnsGiven, Sequence, Step }
+import ./input { Layout, Sequence, Step }
 import ./peaks { Peaks, has_peaks }
 import ./report_rules {
-  allows, are_followed, are_peaks, is_bare, is_tightest, leads_to, may_understate_inertia,
-  number_in, peaks_keep_up, shows, suits,
+  allows, are_followed, are_peaks, is_bare, is_tightest, leads_to, number_in, peaks_keep_up, shows,
+  suits,
 }
+import ./summary
 
 pub data Report { text: Text, has_refusal: Bool }
 
@@ -48,13 +49,12 @@ pub fn run(layout: Layout, sequence: Sequence) -> Report {
       and taken == [Step.change(layout.tools.key_at(0))] + sequence.steps
       and result.has_refusal == table.has_refusal
       and any unicode.format_table(rows, _) returned text {
-        rows == table.rows
-          and any Peaks.lines(peaks, limit, ratings) returned lines {
-            peaks == table.peaks
-              and limit == layout.limit
-              and ratings == layout.ratings
-              and result.text.ends_with(text + lines + own_warning(layout, sequence))
-          }
+        rows == table.rows and any summary.peak_lines(peaks, limit, ratings) returned lines {
+          peaks == table.peaks
+            and limit == layout.limit
+            and ratings == layout.ratings
+            and result.text.ends_with(text + lines + summary.own_warning(layout, sequence))
+        }
       }
   }
 
@@ -62,8 +62,8 @@ pub fn run(layout: Layout, sequence: Sequence) -> Report {
   alignments = columns(layout.ratings).map(column => column.alignment)
   text = title(layout)
     + unicode.format_table(table.rows, alignments)
-    + table.peaks.lines(layout.limit, layout.ratings)
-    + own_warning(layout, sequence)
+    + summary.peak_lines(table.peaks, layout.limit, layout.ratings)
+    + summary.own_warning(layout, sequence)
   Report { text, has_refusal: table.has_refusal }
 }
 
@@ -72,21 +72,6 @@ fn title(layout: Layout) -> Text {
   if layout.ratings.payload is some(payload) { text += " Its payload is {payload}." }
   if layout.ratings.inertia is some(most) { text += " Its inertia limit is {most} g*mm^2." }
   text + "\n"
-}
-
-// This counts every line of the files, even for a tool that's never fitted or a refused pick.
-fn own_warning(layout: Layout, sequence: Sequence) -> Text {
-  claim result.is_empty() == not may_understate_inertia(layout, sequence)
-
-  if layout.ratings.inertia is none { return "" }
-  if not layout.owns_given.has(false) and not sequence.owns_given.has(false) { return "" }
-
-  "No own was given for {without_own(layout.owns_given)} components"
-    + " and {without_own(sequence.owns_given)} picks, so the inertia may be understated.\n"
-}
-
-fn without_own(owns_given: OwnsGiven) -> Text {
-  "{owns_given.count(is_given => not is_given)} of {owns_given.size}"
 }
 
 // Takes each step once and in order, from a bare flange, and gives each one row.

@@ -1,10 +1,11 @@
-// What the report's rows have to say. Only the claims in report.stet use this.
+// What the report has to say. Only the claims in report.stet and summary.stet use this.
 
 import ledger { Ledger, Tool }
 import ledger/loads { MassMoment, Ratings, within }
 import ./input { Layout, Sequence, Step }
-import ./peaks { Peak, Peaks, Tightest, is_greater_share, percentage }
+import ./peaks { Peak, Peaks, Tightest, is_greater_share }
 import ./report { Column }
+import ./summary { percentage }
 
 // Whether each of the first `count` steps leads from its ledger to the next, which its row shows.
 pub spec fn are_followed(
