@@ -200,15 +200,14 @@ fn describe(step: Step) -> Text {
 
 fn explain(refusal: Refusal, ledger: Ledger) -> Text {
   match refusal {
-    :over_limit(moment) => excess("moment", length(moment), ledger.limit)
+    :over_limit(moment) => moment_excess(moment, ledger.limit)
     :over_ratings(overload) => excesses(overload, ledger).join("; ")
     :no_such_pocket => "this tool has no such pocket"
     :pocket_full => "that pocket already holds a part"
     :pocket_empty => "that pocket is empty"
     :holding_parts => "the tool still holds parts"
-    :load_over_new_limit(moment, limit) => excess("moment", length(moment), limit)
-    :tool_over_new_limit(moment, limit) =>
-      excess("moment", length(moment), limit) + ", with the tool empty"
+    :load_over_new_limit(moment, limit) => moment_excess(moment, limit)
+    :tool_over_new_limit(moment, limit) => moment_excess(moment, limit) + ", with the tool empty"
   }
 }
 
@@ -218,15 +217,17 @@ fn excesses(overload: Overload, ledger: Ledger) -> List<Text> {
     reasons.push(excess("mass", grams, payload))
   }
 
-  if overload.moment is some(moment) {
-    reasons.push(excess("moment", length(moment), ledger.limit))
-  }
+  if overload.moment is some(moment) { reasons.push(moment_excess(moment, ledger.limit)) }
 
   if overload.inertia is some(inertia) and ledger.ratings.inertia is some(most) {
     reasons.push(excess("inertia", inertia, most))
   }
 
   reasons
+}
+
+fn moment_excess(moment: MassMoment, limit: Limit) -> Text {
+  excess("moment", length(moment), limit)
 }
 
 fn excess<T: Shown>(quantity: Str, figure: T, rating: Limit) -> Text {
