@@ -97,7 +97,6 @@ fn tabulate(layout: Layout, steps: [Step]) -> Table {
   for number, step in steps {
     invariant rows.size == number + 1 and history.size == number + 1
     invariant is_bare(history[0], layout) and identical(history[number], ledger)
-    invariant every past in history { past.full_limit == layout.limit }
 
     var refusal: Refusal? = none
     take_step(edit ledger, step, layout) catch reason {

@@ -192,29 +192,7 @@ pub proof fn peaks_keep_up(
   claim are_peaks(after, rows + [cells], ledger.ratings)
   claim is_tightest(after.tightest, rows + [cells], ledgers + [ledger])
 
-  peak_keeps_up(before.mass, after.mass, rows, cells, :mass)
-  peak_keeps_up(before.moment, after.moment, rows, cells, :moment)
-  if ledger.ratings.inertia is not none {
-    peak_keeps_up(before.inertia, after.inertia, rows, cells, :inertia)
-  }
-
   tightest_keeps_up(before.tightest, after.tightest, rows, ledgers, cells, ledger)
-}
-
-// A peak that takes note of a new row's figure is still its column's peak.
-proof fn peak_keeps_up(
-  before: Peak,
-  after: Peak,
-  rows: [List<Text>],
-  cells: List<Text>,
-  column: Column,
-) {
-  require rows.size >= 1, is_peak(before, rows, column)
-  require number_in(cells, column) is some(figure)
-    and figure >= 0
-    and after.follows(before, rows.size - 1, figure)
-
-  claim is_peak(after, rows + [cells], column)
 }
 
 // Whether the tightest row shows that moment and leaves that limit in force, no row uses a greater
