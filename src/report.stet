@@ -35,8 +35,10 @@ pub table Column | heading: Str = name | alignment: unicode.Align = :right {
   result         | _                   | :left
 }
 
-fn columns(ratings: Ratings) -> List<Column> {
-  Column.all.filter(column => column != :inertia or ratings.inertia is not none)
+const all_but_inertia: List<Column> = Column.all.filter(column => column != :inertia)
+
+fn columns(ratings: Ratings) -> [Column] {
+  if ratings.inertia is none { all_but_inertia } else { Column.all }
 }
 
 // Step 0 fits the layout's first tool. After a refusal, it carries on with the load unchanged.
